@@ -1,0 +1,28 @@
+# Notes
+
+## Open questions for the owner
+SPEC.md is silent on these. Each says what the program does today.
+
+1. **How does the tide run between two readings?** In a straight line. The real tide curves, so
+   hourly readings can be off by about 1.6% of the tide's range, in either direction, and the port's
+   margin has to absorb that. A table of only high and low waters would be off by far more, so
+   readings more than an hour apart count as missing data, unless the table allows a longer gap.
+2. **Are planned speeds over the ground or through the water?** Over the ground. The current then
+   changes how far the hull sinks, and not when the ship arrives.
+3. **What are bridge heights measured from?** Chart datum, like depths and tides. Charts often give
+   them above high water. Entering such a figure unchanged refuses too much, and never too little.
+4. **Must a stretch's worst conditions coincide?** No. Its lowest tide is paired with its greatest
+   squat even if they come minutes apart. That can refuse a passage that would just have cleared.
+5. **What is a tug requirement?** A number of tugs that a stretch demands above some ship length,
+   draft or current. Tugs don't lift a current limit, and their power isn't considered.
+
+## Rules that must always hold
+1. A cleared ship keeps the port's margin under its keel and below every bridge, from when its bow
+   enters a stretch until its stern leaves it.
+2. A cleared ship never meets more current than a stretch allows, and never has too few tugs.
+3. A passage that runs beyond the tide, current or squat tables is never cleared.
+4. Rounding never works in the ship's favor.
+5. Every departure time that's offered would be cleared, and none that would be is left out.
+6. No measured point of the passage is tighter than the one reported as the tightest.
+
+## Other rules
