@@ -1,0 +1,119 @@
+// A table of readings joined by straight lines. Tides and currents are curves over time, and squat
+// is a curve over speed.
+
+// These ranges hold any second of the years 0 to 9999, and keep interpolation within an Int.
+pub type Position = Int where -1_000_000_000_000 <= it <= 1_000_000_000_000
+pub type Value = Int where -1_000_000 <= it <= 1_000_000
+
+pub data Point { x: Position, y: Value }
+
+// Nothing is known between two points that are more than `max_gap` apart.
+pub data Curve { points: List<Point>, max_gap: Int }
+  where points.size >= 2, every i in 1..points.size { points[i - 1].x < points[i].x }
+
+// The lowest value is rounded down and the highest is rounded up.
+pub data Extremes { lowest: Point, highest: Point }
+
+// Whether the table says what happens all the way from `from` to `to`.
+pub spec fn Curve.covers(self, from: Int, to: Int) -> Bool {
+  @points[0].x <= from
+    and to <= @points[@points.size - 1].x
+    and every i in 1..@points.size { not has_gap(@points[i - 1], @points[i], from, to, @max_gap) }
+}
+
+spec fn has_gap(a: Point, b: Point, from: Int, to: Int, max_gap: Int) -> Bool {
+  a.x < to and from < b.x and b.x - a.x > max_gap
+}
+
+// The exact height at `x` of the line from `a` to `b`, times the distance between them.
+spec fn scaled_height(a: Point, b: Point, x: Int) -> Int { a.y * (b.x - x) + b.y * (x - a.x) }
+
+// Whether the exact, unrounded curve stays at or above `level` from `from` to `to`.
+pub spec fn Curve.stays_above(self, from: Int, to: Int, level: Int) -> Bool {
+  every i in 1..@points.size {
+    line_stays_above(@points[i - 1], @points[i], from, to, level)
+  }
+}
+
+// Whether the exact, unrounded curve stays at or below `level` from `from` to `to`.
+pub spec fn Curve.stays_below(self, from: Int, to: Int, level: Int) -> Bool {
+  every i in 1..@points.size {
+    line_stays_below(@points[i - 1], @points[i], from, to, level)
+  }
+}
+
+spec fn line_stays_above(a: Point, b: Point, from: Int, to: Int, level: Int) -> Bool {
+  every x in max(from, a.x)..min(to, b.x) + 1 { scaled_height(a, b, x) >= level * (b.x - a.x) }
+}
+
+spec fn line_stays_below(a: Point, b: Point, from: Int, to: Int, level: Int) -> Bool {
+  every x in max(from, a.x)..min(to, b.x) + 1 { scaled_height(a, b, x) <= level * (b.x - a.x) }
+}
+
+// Finds the lowest and highest points from `from` to `to`, both included. Of equal points it takes
+// the first. Returns none unless the table covers all of that range.
+pub fn Curve.extremes(self, from: Int, to: Int) -> Extremes? {
+  require from <= to
+  claim (result is not none) == @covers(from, to)
+  claim if result is some(found) {
+    @stays_above(from, to, found.lowest.y) and @stays_below(from, to, found.highest.y)
+  }
+
+  // Rounding gives away less than one unit.
+  claim if result is some(found) {
+    not @stays_above(from, to, found.lowest.y + 1)
+      and not @stays_below(from, to, found.highest.y - 1)
+  }
+
+  if from < @points[0].x or to > @points[@points.size - 1].x { return none }
+
+  prove every j in 0..@points.size {
+    every k in 0..j { @points[k].x < @points[j].x }
+  }
+
+  first = max(@points.partition_point(point => point.x < from), 1)
+  var found = line_extremes(@points[first - 1], @points[first], from, to)
+  for i in first..@points.size {
+    invariant every j in 1..i {
+      line_stays_above(@points[j - 1], @points[j], from, to, found.lowest.y)
+    }
+
+    invariant every j in 1..i {
+      line_stays_below(@points[j - 1], @points[j], from, to, found.highest.y)
+    }
+
+    invariant every j in 1..i { not has_gap(@points[j - 1], @points[j], from, to, @max_gap) }
+
+    a = @points[i - 1]
+    b = @points[i]
+    if a.x > to { break }
+    if a.x < to and from < b.x and b.x - a.x > @max_gap { return none }
+
+    line = line_extremes(a, b, from, to)
+    if line.lowest.y < found.lowest.y { found.lowest = line.lowest }
+    if line.highest.y > found.highest.y { found.highest = line.highest }
+  }
+
+  found
+}
+
+// The extremes of the part of the line from `a` to `b` that lies between `from` and `to`.
+fn line_extremes(a: Point, b: Point, from: Int, to: Int) -> Extremes {
+  require a.x < b.x, from <= to, from <= b.x, a.x <= to
+  claim line_stays_above(a, b, from, to, result.lowest.y)
+  claim line_stays_below(a, b, from, to, result.highest.y)
+  claim not line_stays_above(a, b, from, to, result.lowest.y + 1)
+  claim not line_stays_below(a, b, from, to, result.highest.y - 1)
+
+  start = max(from, a.x)
+  end = min(to, b.x)
+  low_x = if b.y < a.y { end } else { start }
+  high_x = if b.y > a.y { end } else { start }
+  rise = b.y - a.y
+  run = b.x - a.x
+
+  Extremes {
+    lowest: Point { x: low_x, y: a.y + (rise * (low_x - a.x)).floor_div(run) },
+    highest: Point { x: high_x, y: a.y + (rise * (high_x - a.x)).ceil_div(run) },
+  }
+}
