@@ -1,0 +1,46 @@
+// The tide and current tables.
+import json { Json }
+import ./curve { Curve, Point }
+import ./instant { Instant }
+import ./units { Flow, Level }
+
+// Each table is named after its gauge or station, which is how a stretch refers to it.
+pub data Forecast { tides: Map<Text, TideTable>, currents: Map<Text, CurrentTable> }
+
+pub Forecast is Json
+TideTable is Json
+CurrentTable is Json
+
+// Readings that are further apart than this leave a hole in a table, which isn't guessed at.
+pub type GapMinutes = Int where 1 <= it <= 1_000_000
+
+pub data TideTable { readings: List<TideReading>, max_gap_minutes: GapMinutes = 60 }
+  where readings.size >= 2, "needs at least two readings",
+    every i in 1..readings.size { readings[i - 1].time.seconds < readings[i].time.seconds },
+    "needs each reading to be later than the one before"
+
+// The height is above chart datum.
+pub data TideReading { time: Instant, height_cm: Level }
+
+pub data CurrentTable { readings: List<CurrentReading>, max_gap_minutes: GapMinutes = 60 }
+  where readings.size >= 2, "needs at least two readings",
+    every i in 1..readings.size { readings[i - 1].time.seconds < readings[i].time.seconds },
+    "needs each reading to be later than the one before"
+
+pub data CurrentReading { time: Instant, knots: Flow }
+
+// Centimeters over seconds.
+pub fn TideTable.curve(self) -> Curve {
+  Curve {
+    points: @readings.map(reading => Point { x: reading.time.seconds, y: reading.height_cm }),
+    max_gap: @max_gap_minutes * 60,
+  }
+}
+
+// Hundredths of a knot over seconds.
+pub fn CurrentTable.curve(self) -> Curve {
+  Curve {
+    points: @readings.map(reading => Point { x: reading.time.seconds, y: reading.knots.units }),
+    max_gap: @max_gap_minutes * 60,
+  }
+}

@@ -1,0 +1,18 @@
+// The quantities that inputs are given in. The upper limits are far beyond any port's needs, and
+// are only there to keep the arithmetic from overflowing.
+
+pub type Centimeters = Int where 0 <= it <= 1_000_000
+
+// Centimeters that may be negative, as a tide below chart datum or a bank above it is.
+pub type Level = Int where -1_000_000 <= it <= 1_000_000
+
+// A distance along the channel, in meters.
+pub type Meters = Decimal(2) where 0 < it <= 1_000_000
+
+pub type Knots = Decimal(2) where 0 <= it <= 1000
+
+// A current in knots along the channel. It's positive toward the berth, and negative toward the
+// sea.
+pub type Flow = Decimal(2) where -1000 <= it <= 1000
+
+pub type Tugs = Int where it >= 0
