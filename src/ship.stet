@@ -1,0 +1,32 @@
+// A ship's dimensions, and how far its hull sinks at speed.
+import json { Json }
+import ./curve { Curve, Point }
+import ./units { Centimeters, Knots, Meters }
+
+pub data Ship {
+  name: Text,
+  length_m: Meters,
+  draft_cm: Centimeters,      // the deepest draft at rest
+  air_draft_cm: Centimeters,  // from the waterline to the highest point
+  // A hull sinks further in a canal than in open water, so there's a table for each kind of water.
+  squat: Map<Text, SquatTable>,
+}
+
+pub Ship is Json
+
+// The speed is through the water.
+pub data SquatRow { knots: Knots, squat_cm: Centimeters }
+
+pub type SquatTable = List<SquatRow>
+  where it.any(row => row.knots > 0), "needs a row above 0 knots",
+    every i in 1..it.size { it[i - 1].knots < it[i].knots },
+    "needs each row to be faster than the one before"
+
+// Centimeters over hundredths of a knot. A hull at rest doesn't sink, unless the table says so.
+pub fn squat_curve(table: SquatTable) -> Curve {
+  var points = table.map(row => Point { x: row.knots.units, y: row.squat_cm })
+  if points[0].x > 0 { points.insert(0, Point { x: 0, y: 0 }) }
+
+  // Squat grows about as the square of speed, so a line between any two rows overstates it.
+  Curve { points, max_gap: Int.max_value() }
+}
