@@ -26,3 +26,8 @@ SPEC.md is silent on these. Each says what the program does today.
 6. No measured point of the passage is tighter than the one reported as the tightest.
 
 ## Other rules
+- A plan covers the whole channel, in either direction. At departure the bow is at the start of the
+  first stretch, and the passage ends when the stern leaves the last. Water outside isn't judged.
+- Speed changes at once as the bow enters a stretch. Past the last, the ship holds its last speed.
+- Entry times are rounded down to the second, and exit times up.
+- A squat table with no row for 0 knots starts from no squat at rest.
