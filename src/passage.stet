@@ -1,0 +1,94 @@
+// Joins a channel, its tables, a ship and a plan into one passage, which can then be judged for any
+// departure time.
+import ./channel { Channel, Margins, Stretch }
+import ./curve { Curve }
+import ./forecast { Forecast }
+import ./plan { Direction, Plan }
+import ./ship { Ship, squat_curve }
+import ./timetable { Occupancy, Run }
+import ./units { Tugs }
+
+// The legs are in the order that they're sailed.
+pub data Passage { ship: Ship, direction: Direction, legs: List<Leg> } where legs.size > 0
+
+// One stretch, with all that's needed to judge this ship in it.
+pub data Leg {
+  stretch: Stretch,
+  margins: Margins,
+  tugs: Tugs,
+  occupancy: Occupancy,
+  tide: Frozen<Curve>,
+  current: Frozen<Curve>,
+  squat: Frozen<Curve>,
+}
+
+// A name in one input that another doesn't have.
+pub type Mismatch =
+  | unknown_stretch(Text)
+  | unplanned_stretch(Text)
+  | no_tide_table(Text)
+  | no_current_table(Text)
+  | no_squat_table(Text)
+
+Mismatch is Shown {
+  fn text(self) -> Text {
+    match self {
+      :unknown_stretch(name) => "the plan names \"{name}\", which isn't a stretch of the channel"
+      :unplanned_stretch(name) => "the plan has no speed for \"{name}\""
+      :no_tide_table(name) => "the forecast has no tide table named \"{name}\""
+      :no_current_table(name) => "the forecast has no current table named \"{name}\""
+      :no_squat_table(name) => "the ship has no squat table named \"{name}\""
+    }
+  }
+}
+
+pub fn Passage.new(channel: Channel, forecast: Forecast, ship: Ship, plan: Plan) -> Passage {
+  // No stretch is skipped.
+  claim if succeeds { result.legs.size == channel.stretches.size }
+
+  known = Set.of(channel.stretches.map(stretch => stretch.name))
+  for name, _ in plan.stretches {
+    if not known.has(name) { fail Mismatch.unknown_stretch(name) }
+  }
+
+  route = match plan.direction {
+    :inbound => copy channel.stretches
+    :outbound => channel.stretches.reversed()
+  }
+
+  steps = route.map(stretch => {
+    plan.stretches.get(stretch.name) else fail Mismatch.unplanned_stretch(stretch.name)
+  })
+
+  runs = List.filled_by(route.size, i => Run { length: route[i].length_m, speed: steps[i].knots })
+  occupancies = timetable.occupancies(runs, ship.length_m)
+
+  tides = shared_curves(forecast.tides, table => table.curve())
+  currents = shared_curves(forecast.currents, table => table.curve())
+  squats = shared_curves(ship.squat, squat_curve)
+
+  var legs = List<Leg>()
+  for i, stretch in route {
+    legs.push(Leg {
+      stretch,
+      margins: stretch.margins else channel.margins,
+      tugs: steps[i].tugs,
+      occupancy: occupancies[i],
+      tide: tides.get(stretch.tide) else fail Mismatch.no_tide_table(stretch.tide),
+      current: currents.get(stretch.current) else fail Mismatch.no_current_table(stretch.current),
+      squat: squats.get(stretch.squat) else fail Mismatch.no_squat_table(stretch.squat),
+    })
+  }
+
+  Passage { ship, direction: plan.direction, legs }
+}
+
+// Many stretches may use one long table, so each is converted once.
+fn shared_curves<T: Owned>(
+  tables: Map<Text, T>,
+  curve_of: fn(T) -> Curve,
+) -> Map<Text, Frozen<Curve>> {
+  var curves = Map<Text, Frozen<Curve>>()
+  for name, table in tables { curves[name] = Frozen.of(curve_of(table)) }
+  curves
+}
