@@ -31,3 +31,7 @@ SPEC.md is silent on these. Each says what the program does today.
 - Speed changes at once as the bow enters a stretch. Past the last, the ship holds its last speed.
 - Entry times are rounded down to the second, and exit times up.
 - A squat table with no row for 0 knots starts from no squat at rest.
+- A limit that's met exactly is kept. A bridge counts along the whole of its stretch, and squat is
+  never credited to the clearance below it.
+- Squat is the most that the table gives at any speed up to the greatest through the water.
+- A tide or current table only has to cover the time that the ship is in a stretch that uses it.

@@ -9,10 +9,10 @@ pub type Level = Int where -1_000_000 <= it <= 1_000_000
 // A distance along the channel, in meters.
 pub type Meters = Decimal(2) where 0 < it <= 1_000_000
 
-pub type Knots = Decimal(2) where 0 <= it <= 1000
+pub type Knots = Decimal(2) where 0 <= it <= 10_000
 
 // A current in knots along the channel. It's positive toward the berth, and negative toward the
 // sea.
-pub type Flow = Decimal(2) where -1000 <= it <= 1000
+pub type Flow = Decimal(2) where -10_000 <= it <= 10_000
 
 pub type Tugs = Int where it >= 0
