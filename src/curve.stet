@@ -12,7 +12,7 @@ pub data Curve { points: List<Point>, max_gap: Int }
   where points.size >= 2, every i in 1..points.size { points[i - 1].x < points[i].x }
 
 // The lowest value is rounded down and the highest is rounded up.
-pub data Extremes { lowest: Point, highest: Point }
+pub data Extremes { lowest: Point, highest: Point } where lowest.y <= highest.y
 
 // Whether the table says what happens all the way from `from` to `to`.
 pub spec fn Curve.covers(self, from: Int, to: Int) -> Bool {
@@ -30,6 +30,7 @@ spec fn scaled_height(a: Point, b: Point, x: Int) -> Int { a.y * (b.x - x) + b.y
 
 // Whether the exact, unrounded curve stays at or above `level` from `from` to `to`.
 pub spec fn Curve.stays_above(self, from: Int, to: Int, level: Int) -> Bool {
+  opaque
   every i in 1..@points.size {
     line_stays_above(@points[i - 1], @points[i], from, to, level)
   }
@@ -37,9 +38,16 @@ pub spec fn Curve.stays_above(self, from: Int, to: Int, level: Int) -> Bool {
 
 // Whether the exact, unrounded curve stays at or below `level` from `from` to `to`.
 pub spec fn Curve.stays_below(self, from: Int, to: Int, level: Int) -> Bool {
+  opaque
   every i in 1..@points.size {
     line_stays_below(@points[i - 1], @points[i], from, to, level)
   }
+}
+
+// Whether `found` holds the closest whole numbers that the exact curve never crosses.
+pub spec fn Curve.has_extremes(self, from: Int, to: Int, found: Extremes) -> Bool {
+  (every level: Int { @stays_above(from, to, level) == (level <= found.lowest.y) })
+    and (every level: Int { @stays_below(from, to, level) == (level >= found.highest.y) })
 }
 
 spec fn line_stays_above(a: Point, b: Point, from: Int, to: Int, level: Int) -> Bool {
@@ -55,15 +63,7 @@ spec fn line_stays_below(a: Point, b: Point, from: Int, to: Int, level: Int) -> 
 pub fn Curve.extremes(self, from: Int, to: Int) -> Extremes? {
   require from <= to
   claim (result is not none) == @covers(from, to)
-  claim if result is some(found) {
-    @stays_above(from, to, found.lowest.y) and @stays_below(from, to, found.highest.y)
-  }
-
-  // Rounding gives away less than one unit.
-  claim if result is some(found) {
-    not @stays_above(from, to, found.lowest.y + 1)
-      and not @stays_below(from, to, found.highest.y - 1)
-  }
+  claim if result is some(found) { @has_extremes(from, to, found) }
 
   if from < @points[0].x or to > @points[@points.size - 1].x { return none }
 
@@ -94,7 +94,24 @@ pub fn Curve.extremes(self, from: Int, to: Int) -> Extremes? {
     if line.highest.y > found.highest.y { found.highest = line.highest }
   }
 
+  proof closest_floor(self, from, to, found.lowest.y)
+  proof closest_ceiling(self, from, to, found.highest.y)
   found
+}
+
+pub proof fn shorter_stays_below(curve: Curve, from: Int, to: Int, sooner: Int, level: Int) {
+  require sooner <= to, curve.stays_below(from, to, level)
+  claim curve.stays_below(from, sooner, level)
+}
+
+proof fn closest_floor(curve: Curve, from: Int, to: Int, floor: Int) {
+  require curve.stays_above(from, to, floor), not curve.stays_above(from, to, floor + 1)
+  claim every level: Int { curve.stays_above(from, to, level) == (level <= floor) }
+}
+
+proof fn closest_ceiling(curve: Curve, from: Int, to: Int, ceiling: Int) {
+  require curve.stays_below(from, to, ceiling), not curve.stays_below(from, to, ceiling - 1)
+  claim every level: Int { curve.stays_below(from, to, level) == (level >= ceiling) }
 }
 
 // The extremes of the part of the line from `a` to `b` that lies between `from` and `to`.

@@ -1,9 +1,12 @@
 // Measures a ship against the limits of one stretch. Each figure is the worst that occurs at any
 // time while the ship is there.
+part proofs/limits
+
 import ./curve { Extremes }
 import ./instant { Seconds }
 import ./passage { Leg, Passage }
 import ./plan { Direction }
+import ./safety
 import ./timetable { Occupancy }
 import ./units { Knots, Tugs }
 
@@ -51,15 +54,17 @@ pub fn Finding.is_clear(self) -> Bool {
 }
 
 pub fn measure(passage: Passage, leg: Leg, departure: Seconds) -> Finding {
+  claim result.is_clear() == safety.is_safe(passage, leg, departure)
+
   from = departure + leg.occupancy.enters
   to = departure + leg.occupancy.leaves
   tide = leg.tide.extremes(from, to) else return :beyond(:tide)
   flow = leg.current.extremes(from, to) else return :beyond(:current)
   water_speed = greatest_water_speed(leg.occupancy, passage.direction, flow)
   squat = leg.squat.extremes(0, water_speed) else return :beyond(:squat)
-  current = Knots.units(max(flow.highest.y.abs(), flow.lowest.y.abs()))
+  current = Knots.units(max(flow.highest.y, -flow.lowest.y))
 
-  :measured(Measurements {
+  measured = Measurements {
     lowest_tide_cm: tide.lowest.y,
     water_speed: WaterSpeed.units(water_speed),
     squat_cm: squat.highest.y,
@@ -78,7 +83,19 @@ pub fn measure(passage: Passage, leg: Leg, departure: Seconds) -> Finding {
     max_current: leg.stretch.max_current_knots,
     tugs: leg.tugs,
     tugs_needed: leg.stretch.tugs_needed(passage.ship, current),
-  })
+  }
+
+  proof water_speed_is_least(passage, leg, from, to, flow, water_speed)
+  proof keel_is_exact(
+    passage, leg, from, to, tide, water_speed, squat, measured.under_keel.required_cm,
+  )
+  proof current_is_exact(passage, leg, from, to, flow, current)
+  prove measured.breaks(:under_keel) != safety.stays_afloat(passage, leg, from, to)
+  prove measured.breaks(:overhead) != safety.fits_under_bridge(passage, leg, from, to)
+  prove measured.breaks(:current) != safety.keeps_current_limit(leg, from, to)
+  prove measured.breaks(:tugs)
+    != every rule in leg.stretch.tug_rules { safety.obeys(rule, passage, leg, from, to) }
+  :measured(measured)
 }
 
 // In hundredths of a knot. A current from astern that outruns the ship counts too.

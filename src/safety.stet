@@ -1,0 +1,78 @@
+// What it means for a ship to be safe in a stretch. This is the specification that the proofs
+// hold the code to. It speaks of the exact curves at every second, and calls none of that code.
+import ./channel { TugRule }
+import ./curve { Value }
+import ./passage { Leg, Passage }
+
+pub spec fn is_safe(passage: Passage, leg: Leg, departure: Int) -> Bool {
+  from = departure + leg.occupancy.enters
+  to = departure + leg.occupancy.leaves
+
+  leg.tide.covers(from, to)
+    and leg.current.covers(from, to)
+    and stays_afloat(passage, leg, from, to)
+    and fits_under_bridge(passage, leg, from, to)
+    and keeps_current_limit(leg, from, to)
+    and every rule in leg.stretch.tug_rules { obeys(rule, passage, leg, from, to) }
+}
+
+// There's a speed through the water that the ship never exceeds, and a squat that it never exceeds
+// up to that speed, and with that squat the keel always has its margin.
+pub spec fn stays_afloat(passage: Passage, leg: Leg, from: Int, to: Int) -> Bool {
+  any speed: Int, squat: Value { floats_with(speed, squat, passage, leg, from, to) }
+}
+
+pub spec fn floats_with(
+  speed: Int,
+  squat: Int,
+  passage: Passage,
+  leg: Leg,
+  from: Int,
+  to: Int,
+) -> Bool {
+  draft = passage.ship.draft_cm
+  margin =
+    max(leg.margins.under_keel_cm, (draft * leg.margins.under_keel_percent.units).ceil_div(10_000))
+
+  water_speed_is_within(speed, passage, leg, from, to)
+    and leg.squat.covers(0, speed)
+    and leg.squat.stays_below(0, speed, squat)
+    and leg.tide.stays_above(from, to, draft + squat + margin - leg.stretch.depth_cm)
+}
+
+// Whether the current is always within `speed` of each of the ship's speeds over the ground.
+pub spec fn water_speed_is_within(
+  speed: Int,
+  passage: Passage,
+  leg: Leg,
+  from: Int,
+  to: Int,
+) -> Bool {
+  sign = if passage.direction is :inbound { 1 } else { -1 }
+  [leg.occupancy.slowest, leg.occupancy.fastest].all(ground => {
+    leg.current.stays_above(from, to, sign * ground.units - speed)
+      and leg.current.stays_below(from, to, sign * ground.units + speed)
+  })
+}
+
+pub spec fn fits_under_bridge(passage: Passage, leg: Leg, from: Int, to: Int) -> Bool {
+  height = leg.stretch.bridge_height_cm else return true
+  leg.tide.stays_below(from, to, height - passage.ship.air_draft_cm - leg.margins.overhead_cm)
+}
+
+pub spec fn keeps_current_limit(leg: Leg, from: Int, to: Int) -> Bool {
+  limit = leg.stretch.max_current_knots else return true
+  current_is_within(limit.units, leg, from, to)
+}
+
+// The ship has the rule's tugs, or stays within one of its thresholds.
+pub spec fn obeys(rule: TugRule, passage: Passage, leg: Leg, from: Int, to: Int) -> Bool {
+  leg.tugs >= rule.tugs
+    or (rule.length_over_m is some(length) and passage.ship.length_m <= length)
+    or (rule.draft_over_cm is some(draft) and passage.ship.draft_cm <= draft)
+    or (rule.current_over_knots is some(knots) and current_is_within(knots.units, leg, from, to))
+}
+
+pub spec fn current_is_within(limit: Int, leg: Leg, from: Int, to: Int) -> Bool {
+  leg.current.stays_above(from, to, -limit) and leg.current.stays_below(from, to, limit)
+}
