@@ -64,6 +64,9 @@ pub fn Curve.extremes(self, from: Int, to: Int) -> Extremes? {
   require from <= to
   claim (result is not none) == @covers(from, to)
   claim if result is some(found) { @has_extremes(from, to, found) }
+  claim if result is some(found) {
+    any point in @points { point.y <= found.highest.y }
+  }
 
   if from < @points[0].x or to > @points[@points.size - 1].x { return none }
 

@@ -55,6 +55,7 @@ pub fn Finding.is_clear(self) -> Bool {
 
 pub fn measure(passage: Passage, leg: Leg, departure: Seconds) -> Finding {
   claim result.is_clear() == safety.is_safe(passage, leg, departure)
+  claim if result.is_clear() { safety.touches_nothing(passage, leg, departure) }
 
   from = departure + leg.occupancy.enters
   to = departure + leg.occupancy.leaves

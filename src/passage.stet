@@ -20,7 +20,7 @@ pub data Leg {
   tide: Frozen<Curve>,
   current: Frozen<Curve>,
   squat: Frozen<Curve>,
-}
+} where squat.points.all(point => point.y >= 0)
 
 // A name in one input that another doesn't have.
 pub type Mismatch =

@@ -76,3 +76,18 @@ pub spec fn obeys(rule: TugRule, passage: Passage, leg: Leg, from: Int, to: Int)
 pub spec fn current_is_within(limit: Int, leg: Leg, from: Int, to: Int) -> Bool {
   leg.current.stays_above(from, to, -limit) and leg.current.stays_below(from, to, limit)
 }
+
+pub spec fn is_safe_throughout(passage: Passage, departure: Int) -> Bool {
+  every leg in passage.legs { is_safe(passage, leg, departure) }
+}
+
+// The harm that must never happen, stated without margins or squat tables.
+pub spec fn touches_nothing(passage: Passage, leg: Leg, departure: Int) -> Bool {
+  from = departure + leg.occupancy.enters
+  to = departure + leg.occupancy.leaves
+
+  leg.tide.stays_above(from, to, passage.ship.draft_cm - leg.stretch.depth_cm)
+    and if leg.stretch.bridge_height_cm is some(height) {
+      leg.tide.stays_below(from, to, height - passage.ship.air_draft_cm)
+    }
+}

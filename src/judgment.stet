@@ -1,0 +1,87 @@
+// Judges a whole passage for one departure time.
+import ./instant { Seconds }
+import ./limits { Clearance, Finding, measure }
+import ./passage { Passage }
+import ./safety
+
+// A passage that both breaks a limit and lacks data is `breaks_limits`, since more data can't help.
+pub type Verdict = cleared | breaks_limits | lacks_data
+
+// There's one finding for each leg of the passage.
+pub data Judgment { verdict: Verdict, findings: List<Finding>, tightest: Tightest? }
+
+pub type Side = under_keel | overhead
+
+// The clearance with the fewest centimeters to spare. `leg` is an index into the passage's legs.
+pub data Tightest { leg: Size, side: Side, clearance: Clearance }
+
+pub fn judge(passage: Passage, departure: Seconds) -> Judgment {
+  claim (result.verdict is :cleared) == safety.is_safe_throughout(passage, departure)
+
+  // Whatever the rules for a stretch say, no ship is cleared without a tide to float on.
+  claim if result.verdict is :cleared {
+    every leg in passage.legs {
+      leg.tide.points[0].x <= departure + leg.occupancy.enters
+        and departure + leg.occupancy.leaves <= leg.tide.points[leg.tide.points.size - 1].x
+    }
+  }
+
+  // Whatever the margins are, no cleared ship touches the bottom or a bridge.
+  claim if result.verdict is :cleared {
+    every leg in passage.legs { safety.touches_nothing(passage, leg, departure) }
+  }
+
+  findings = passage.legs.map(leg => measure(passage, leg, departure))
+  Judgment { verdict: verdict(findings), tightest: tightest(findings), findings }
+}
+
+fn verdict(findings: [Finding]) -> Verdict {
+  if findings.all(finding => finding.is_clear()) {
+    :cleared
+  } else if findings.any(finding => finding is :measured(_) and not finding.is_clear()) {
+    :breaks_limits
+  } else {
+    :lacks_data
+  }
+}
+
+fn clearance_on(side: Side, finding: Finding) -> Clearance? {
+  :measured(measured) = finding else return none
+  match side {
+    :under_keel => measured.under_keel
+    :overhead => measured.overhead
+  }
+}
+
+// Of equally tight points, this takes the earliest leg's, and the keel before the bridge.
+fn tightest(findings: [Finding]) -> Tightest? {
+  claim if result is some(point) {
+    point.leg < findings.size and clearance_on(point.side, findings[point.leg]) == point.clearance
+  }
+
+  claim every finding in findings { is_no_tighter(finding, result) }
+
+  var found: Tightest? = none
+  for leg, finding in findings {
+    invariant every earlier in findings[..leg] { is_no_tighter(earlier, found) }
+    invariant if found is some(point) {
+      point.leg < findings.size and clearance_on(point.side, findings[point.leg]) == point.clearance
+    }
+
+    for side in [Side.under_keel, Side.overhead] {
+      clearance = clearance_on(side, finding) else continue
+      if found is some(point) and point.clearance.spare_cm() <= clearance.spare_cm() { continue }
+      found = Tightest { leg, side, clearance }
+    }
+  }
+
+  found
+}
+
+spec fn is_no_tighter(finding: Finding, tightest: Tightest?) -> Bool {
+  :measured(measured) = finding else return true
+  point = tightest else return false
+  least = point.clearance.spare_cm()
+  measured.under_keel.spare_cm() >= least
+    and if measured.overhead is some(overhead) { overhead.spare_cm() >= least }
+}

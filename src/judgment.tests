@@ -1,0 +1,53 @@
+import ./sample { Sample }
+
+fn Sample.judgment(self, departure: Seconds = 0) -> Judgment { judge(@passage(), departure) }
+
+fn point(
+  leg: Size,
+  side: Side,
+  actual_cm: limits.Gap,
+  required_cm: limits.Gap,
+  at: Int,
+) -> Tightest {
+  Tightest { leg, side, clearance: Clearance { actual_cm, required_cm, at } }
+}
+
+test "a cleared passage has a tightest point too" {
+  judgment = Sample.new().judgment()
+  expect judgment.verdict == :cleared
+  expect judgment.tightest == point(0, :under_keel, 200, 100, 0)
+}
+
+test "the tightest point has the least to spare, and not the least room" {
+  var sample = Sample.new()
+  sample.set_tide([0, 0, 250, 0, 0])
+  expect sample.judgment().tightest == point(1, :overhead, 250, 200, 720)
+}
+
+test "of two points that are equally tight, the earlier leg's is reported" {
+  var sample = Sample.new()
+  sample.set_tide([0, 0, 200, 0, 0])
+  expect sample.judgment().tightest == point(0, :under_keel, 200, 100, 0)
+}
+
+test "one broken limit refuses the passage" {
+  var sample = Sample.new()
+  sample.set_tide([0, 0, 301, 0, 0])
+  expect sample.judgment().verdict == :breaks_limits
+}
+
+test "a passage that outlasts the tide table isn't cleared, however deep the water" {
+  expect Sample.new().judgment(288).verdict == :cleared
+  expect Sample.new().judgment(289).verdict == :lacks_data
+}
+
+test "a broken limit is reported ahead of missing data" {
+  var sample = Sample.new()
+  sample.set_tide([-101, 0, 0])
+  expect sample.judgment().verdict == :breaks_limits
+}
+
+test "with nothing measured, there's no tightest point" {
+  expect Sample.new().judgment(each(-100_000, 253_402_300_799))
+    == Judgment { verdict: :lacks_data, findings: [:beyond(:tide), :beyond(:tide)], tightest: none }
+}
