@@ -38,3 +38,4 @@ SPEC.md is silent on these. Each says what the program does today.
 - The tightest point is the keel or bridge clearance with the fewest centimeters to spare over its
   margin. Ties go to the stretch sailed first, then the keel, then the earliest reading or end of
   the ship's stay. Stretches that lack data aren't measured, so they're left out.
+- Departures are whole minutes. A window says nothing about the seconds between them.
