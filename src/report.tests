@@ -1,0 +1,60 @@
+import ./channel { TugRule }
+import ./sample { Sample }
+
+fn Sample.report(self, offset: Int = 0) -> List<Text> {
+  passage = @passage()
+  text = judgment_text(passage, Instant { seconds: 0, offset }, judgment.judge(passage, 0))
+  text.lines().map(line => "{line}")
+}
+
+test "every broken limit is listed" {
+  var sample = Sample.new()
+  sample.set_tide([-120, 0, 301, 0, 0])
+  sample.set_current([0, 0, 0, -2.5, 0])
+  sample.channel.stretches[1].max_current_knots = 2
+  sample.channel.stretches[1].tug_rules = [TugRule { tugs: 2 }]
+
+  expect sample.report()[..6].join("\n") == """
+    NOT CLEARED (a limit is broken): Petrel, inbound, departing 1970-01-01T00:00:00Z
+      bar: 80 cm under the keel at 00:00:00, 20 cm short
+      reach: 199 cm below the bridge at 00:12:00, 1 cm short
+      reach: the current reaches 2.50 kn, and the limit is 2.00 kn
+      reach: 2 tugs needed, and 1 planned
+    Tightest point: bar, 80 cm under the keel at 00:00:00, 20 cm short
+    """
+}
+
+test "a stretch with no data is named, and gets no figures" {
+  var sample = Sample.new()
+  sample.set_tide([0, 0, 0])
+  report = sample.report()
+
+  expect report[..3].join("\n") == """
+    NOT CLEARED (data is missing): Petrel, inbound, departing 1970-01-01T00:00:00Z
+      reach: the tide table doesn't cover the ship's time here
+    Tightest point that could be measured: bar, 200 cm under the keel at 00:00:00, 100 cm to spare
+    """
+  expect report[7].words().list().join(" ") == "reach 00:06:00 00:19:12 ? ? ? ? ? ? ?"
+}
+
+test "times are local, and say when they pass midnight" {
+  row = Sample.new().report(offset: -10)[6]
+  expect row.words().list().join(" ")
+    == "reach 23:56:00 00:09:12+1d 0 5.00 25 375/100 500/200 0.00/- 1/0"
+}
+
+test "a name can't forge a line" {
+  var sample = Sample.new()
+  sample.set_tide([0, 0])
+  sample.ship.name = "x\nCLEARED\r\u{1b}[2K"
+  report = sample.report()
+  expect not report.any(line => line.starts_with("CLEARED") or line.has('\r') or line.has(27))
+}
+
+test "windows are listed with the search that found them" {
+  local = Instant { seconds: 0, offset: 60 }
+  expect windows_text([], 0, 600, local)
+    == "No departure from 1970-01-01T01:00:00+01:00 to 1970-01-01T01:10:00+01:00 would pass.\n"
+  expect windows_text([Window { first: 60, last: 120 }], 0, 600, local).lines()[1]
+    == "  1970-01-01T01:01:00+01:00 to 1970-01-01T01:02:00+01:00"
+}
