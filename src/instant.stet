@@ -1,8 +1,12 @@
 // Times as controllers write them.
 import time
 
-// Seconds since the start of 1970 in UTC, within the years 0 to 9999.
-pub type Seconds = Int where -62_167_219_200 <= it <= 253_402_300_799
+// RFC 3339 can write the years 0 to 9999.
+pub const first_second = -62_167_219_200
+pub const last_second = 253_402_300_799
+
+// Seconds since the start of 1970 in UTC.
+pub type Seconds = Int where first_second <= it <= last_second
 
 // A whole second, with the offset from UTC that it was written in.
 pub data Instant { seconds: Seconds, offset: time.Offset = 0 }
