@@ -1,0 +1,205 @@
+// Compares the library with a slow model that sails a ship one second at a time. The model works
+// from the inputs, so it also checks how they're joined and timed, which the proofs take as given.
+import random { Rng }
+import ./channel { Channel, Margins, Percent, Stretch, TugRule }
+import ./forecast { CurrentReading, CurrentTable, Forecast, TideReading, TideTable }
+import ./instant { Instant }
+import ./judgment { Verdict }
+import ./plan { Plan, Step }
+import ./sample { Sample }
+import ./ship { Ship, SquatRow }
+import ./timetable { Speed }
+import ./units { Flow, Knots, Meters }
+import ./windows
+
+// Lengths are in cables, and speeds divide 360, so that the model's times are whole seconds.
+const cm_per_cable = 18_520
+const speeds = [4, 5, 6, 8, 9, 10]
+const names: List<Text> = ["a", "b"]
+
+fn pick<T: Copy + Owned>(edit rng: Rng, choices: [T]) -> T { choices[rng.below(choices.size)] }
+
+// Uneven times, now and then with a gap of over 15 minutes.
+fn random_times(edit rng: Rng) -> List<Instant> {
+  var seconds = -600
+  List.filled_by(8, _ => {
+    seconds += 200 + rng.below(720)
+    Instant { seconds }
+  })
+}
+
+fn random_margins(edit rng: Rng) -> Margins {
+  Margins {
+    under_keel_cm: rng.below(120),
+    under_keel_percent: Percent.units(rng.below(1200)),
+    overhead_cm: rng.below(100),
+  }
+}
+
+fn random_stretch(edit rng: Rng, name: Str) -> Stretch {
+  Stretch {
+    name,
+    length_m: Meters.units((1 + rng.below(4)) * cm_per_cable),
+    depth_cm: 1200 + rng.below(200),
+    bridge_height_cm: pick(edit rng, [none, some(4150), some(4250)]),
+    tide: pick(edit rng, names),
+    current: pick(edit rng, names),
+    squat: pick(edit rng, names),
+    margins: if rng.below(2) == 0 { none } else { random_margins(edit rng) },
+    max_current_knots: if rng.below(2) == 0 { none } else { Knots.units(100 + rng.below(150)) },
+    tug_rules: [
+      TugRule { tugs: 1, length_over_m: 400, draft_over_cm: 1000 },
+      TugRule { tugs: 2, current_over_knots: 1.6 },
+    ],
+  }
+}
+
+fn random_sample(edit rng: Rng) -> Sample {
+  var sample = Sample.new()
+  for name in names {
+    sample.forecast.tides[name] = TideTable {
+      readings: random_times(edit rng)
+        .map(time => TideReading { time, height_cm: rng.below(300) - 100 }),
+      max_gap_minutes: 15,
+    }
+
+    sample.forecast.currents[name] = CurrentTable {
+      readings: random_times(edit rng)
+        .map(time => CurrentReading { time, knots: Flow.units(rng.below(400) - 200) }),
+      max_gap_minutes: 15,
+    }
+
+    sample.ship.squat[name] = [
+      SquatRow { knots: 6, squat_cm: rng.below(60) },
+      SquatRow { knots: 11, squat_cm: rng.below(160) },
+    ]
+  }
+
+  sample.ship.length_m = Meters.units((1 + rng.below(3)) * cm_per_cable)
+  sample.ship.draft_cm = 950 + rng.below(100)
+  sample.channel = Channel {
+    margins: random_margins(edit rng),
+    stretches: List.filled_by(1 + rng.below(3), i => random_stretch(edit rng, "{i}")),
+  }
+
+  sample.plan.direction = if rng.below(2) == 0 { :inbound } else { :outbound }
+  sample.plan.stretches = Map.of(sample.channel.stretches, stretch => {
+    (stretch.name, Step { knots: Speed.units(pick(edit rng, speeds) * 100), tugs: rng.below(3) })
+  })
+
+  sample
+}
+
+// The value at `x`, rounded down and rounded up, or none if the table doesn't give it.
+fn look_up(rows: [(Int, Int)], max_gap: Int, x: Int) -> (Int, Int)? {
+  for i, (x1, y1) in rows {
+    if x1 == x { return (y1, y1) }
+    (x0, y0) = rows.get(i - 1) else continue
+    if x0 < x < x1 and x1 - x0 <= max_gap {
+      exact = F64(y0 * (x1 - x) + y1 * (x - x0)) / F64(x1 - x0)
+      return (try exact.floor().to_int(), try exact.ceil().to_int())
+    }
+  }
+
+  none
+}
+
+data Outcome { spare_cm: Int, is_within_limits: Bool }
+
+// `cables` holds the ship's speed over each cable that the bow covers while it's in the stretch.
+fn model_stretch(sample: Sample, stretch: Stretch, entry: Int, cables: [Int]) -> Outcome? {
+  ship = sample.ship
+  tide = (try sample.forecast.tides.get(stretch.tide)).readings.map(
+    row => (Int(row.time.seconds), Int(row.height_cm))
+  )
+  flow = (try sample.forecast.currents.get(stretch.current)).readings.map(
+    row => (Int(row.time.seconds), row.knots.units)
+  )
+  squat =
+    [(0, 0)] + (try ship.squat.get(stretch.squat)).map(row => (row.knots.units, Int(row.squat_cm)))
+  sign = if sample.plan.direction is :inbound { 1 } else { -1 }
+
+  var low = 9999, high = -9999, current = 0, water_speed = 0, sinkage = 0
+  for second in entry..=entry + cables.sum(knots => 360 / knots) {
+    (below, above) = try look_up(tide, 900, second)
+    (least, most) = try look_up(flow, 900, second)
+    low = min(low, below)
+    high = max(high, above)
+    for push in [least * sign, most * sign] {
+      current = max(current, push.abs())
+      for knots in cables { water_speed = max(water_speed, (knots * 100 - push).abs()) }
+    }
+  }
+
+  for speed in 0..=water_speed { sinkage = max(sinkage, (try look_up(squat, 9999, speed)).1) }
+
+  margins = stretch.margins else sample.channel.margins
+  var margin = Int(margins.under_keel_cm)
+  while margin * 10_000 < ship.draft_cm * margins.under_keel_percent.units { margin += 1 }
+
+  var spare_cm = stretch.depth_cm + low - ship.draft_cm - sinkage - margin
+  if stretch.bridge_height_cm is some(height) {
+    spare_cm = min(spare_cm, height - high - ship.air_draft_cm - margins.overhead_cm)
+  }
+
+  tugs = (try sample.plan.stretches.get(stretch.name)).tugs
+  lacks_tugs =
+    (tugs < 1 and ship.length_m > 400 and ship.draft_cm > 1000) or (tugs < 2 and current > 160)
+  is_too_swift = stretch.max_current_knots is some(limit) and current > limit.units
+  Outcome { spare_cm, is_within_limits: spare_cm >= 0 and not lacks_tugs and not is_too_swift }
+}
+
+// The verdict, and the centimeters to spare at the tightest point.
+fn model(sample: Sample, departure: Int) -> (Verdict, Int?) {
+  var route = copy sample.channel.stretches
+  if sample.plan.direction is :outbound { route.reverse() }
+
+  var cables = List<Int>(), starts = List<Int>()
+  for stretch in route {
+    step = sample.plan.stretches.get(stretch.name) else panic("every stretch is planned")
+    starts.push(cables.size)
+    cables.grow_by(stretch.length_m.units / cm_per_cable, step.knots.units / 100)
+  }
+
+  starts.push(cables.size)
+  hull = sample.ship.length_m.units / cm_per_cable
+  cables.grow_by(hull, cables[cables.size - 1])
+
+  var outcomes = List<Outcome>()
+  for i, stretch in route {
+    entry = departure + cables[..starts[i]].sum(knots => 360 / knots)
+    outcomes.push(
+      model_stretch(sample, stretch, entry, cables[starts[i]..starts[i + 1] + hull]) else continue
+    )
+  }
+
+  spare_cm = outcomes.map(outcome => outcome.spare_cm).min()
+  if outcomes.any(outcome => not outcome.is_within_limits) { return (:breaks_limits, spare_cm) }
+  (if outcomes.size == route.size { :cleared } else { :lacks_data }, spare_cm)
+}
+
+// Returns the verdicts, so that a test can tell that the samples aren't all alike.
+fn compare(seed: u64) -> List<Verdict> {
+  var rng = random.new(seed)
+  sample = random_sample(edit rng)
+  passage = sample.passage()
+  open = windows.departure_windows(passage, -600, 3600)
+
+  List.filled_by(4, _ => {
+    departure = (rng.below(71) - 10) * 60
+    (verdict, spare_cm) = model(sample, departure)
+    judged = judgment.judge(passage, departure)
+    expect judged.verdict == verdict
+    expect judged.tightest.map(point => point.clearance.spare_cm()) == spare_cm
+    expect open.any(window => window.first <= departure <= window.last) == (verdict is :cleared)
+    verdict
+  })
+}
+
+test "verdicts, tightest points and windows match the model" (seed: u64) { _ = compare(seed) }
+
+test "the model's samples reach every verdict" {
+  var verdicts = List<Verdict>()
+  for seed in 0..100 { verdicts.append(compare(u64(seed))) }
+  for verdict in Verdict.all { expect verdicts.count(each => each == verdict) >= 40 }
+}
