@@ -31,6 +31,11 @@ pub fn judge(passage: Passage, departure: Seconds) -> Judgment {
     every leg in passage.legs { safety.touches_nothing(passage, leg, departure) }
   }
 
+  // The tightest point is one of the findings' clearances, and none has less to spare.
+  claim result.findings == passage.legs.map(leg => measure(passage, leg, departure))
+  claim is_among(result.findings, result.tightest)
+  claim every finding in result.findings { is_no_tighter(finding, result.tightest) }
+
   findings = passage.legs.map(leg => measure(passage, leg, departure))
   Judgment { verdict: verdict(findings), tightest: tightest(findings), findings }
 }
@@ -55,18 +60,13 @@ fn clearance_on(side: Side, finding: Finding) -> Clearance? {
 
 // Of equally tight points, this takes the earliest leg's, and the keel before the bridge.
 fn tightest(findings: [Finding]) -> Tightest? {
-  claim if result is some(point) {
-    point.leg < findings.size and clearance_on(point.side, findings[point.leg]) == point.clearance
-  }
-
+  claim is_among(findings, result)
   claim every finding in findings { is_no_tighter(finding, result) }
 
   var found: Tightest? = none
   for leg, finding in findings {
     invariant every earlier in findings[..leg] { is_no_tighter(earlier, found) }
-    invariant if found is some(point) {
-      point.leg < findings.size and clearance_on(point.side, findings[point.leg]) == point.clearance
-    }
+    invariant is_among(findings, found)
 
     for side in [Side.under_keel, Side.overhead] {
       clearance = clearance_on(side, finding) else continue
@@ -76,6 +76,11 @@ fn tightest(findings: [Finding]) -> Tightest? {
   }
 
   found
+}
+
+spec fn is_among(findings: [Finding], tightest: Tightest?) -> Bool {
+  point = tightest else return true
+  point.leg < findings.size and clearance_on(point.side, findings[point.leg]) == point.clearance
 }
 
 spec fn is_no_tighter(finding: Finding, tightest: Tightest?) -> Bool {
