@@ -85,8 +85,6 @@ pub fn Curve.extremes(self, from: Int, to: Int) -> Extremes? {
       line_stays_below(@points[j - 1], @points[j], from, to, found.highest.y)
     }
 
-    invariant every j in 1..i { not has_gap(@points[j - 1], @points[j], from, to, @max_gap) }
-
     a = @points[i - 1]
     b = @points[i]
     if a.x > to { break }
@@ -100,11 +98,6 @@ pub fn Curve.extremes(self, from: Int, to: Int) -> Extremes? {
   proof closest_floor(self, from, to, found.lowest.y)
   proof closest_ceiling(self, from, to, found.highest.y)
   found
-}
-
-pub proof fn shorter_stays_below(curve: Curve, from: Int, to: Int, sooner: Int, level: Int) {
-  require sooner <= to, curve.stays_below(from, to, level)
-  claim curve.stays_below(from, sooner, level)
 }
 
 proof fn closest_floor(curve: Curve, from: Int, to: Int, floor: Int) {

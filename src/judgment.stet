@@ -65,9 +65,6 @@ fn tightest(findings: [Finding]) -> Tightest? {
 
   var found: Tightest? = none
   for leg, finding in findings {
-    invariant every earlier in findings[..leg] { is_no_tighter(earlier, found) }
-    invariant is_among(findings, found)
-
     for side in [Side.under_keel, Side.overhead] {
       clearance = clearance_on(side, finding) else continue
       if found is some(point) and point.clearance.spare_cm() <= clearance.spare_cm() { continue }

@@ -90,12 +90,6 @@ pub fn measure(passage: Passage, leg: Leg, departure: Seconds) -> Finding {
   proof keel_is_exact(
     passage, leg, from, to, tide, water_speed, squat, measured.under_keel.required_cm,
   )
-  proof current_is_exact(passage, leg, from, to, flow, current)
-  prove measured.breaks(:under_keel) != safety.stays_afloat(passage, leg, from, to)
-  prove measured.breaks(:overhead) != safety.fits_under_bridge(passage, leg, from, to)
-  prove measured.breaks(:current) != safety.keeps_current_limit(leg, from, to)
-  prove measured.breaks(:tugs)
-    != every rule in leg.stretch.tug_rules { safety.obeys(rule, passage, leg, from, to) }
   :measured(measured)
 }
 

@@ -55,25 +55,25 @@ pub spec fn water_speed_is_within(
   })
 }
 
-pub spec fn fits_under_bridge(passage: Passage, leg: Leg, from: Int, to: Int) -> Bool {
+spec fn fits_under_bridge(passage: Passage, leg: Leg, from: Int, to: Int) -> Bool {
   height = leg.stretch.bridge_height_cm else return true
   leg.tide.stays_below(from, to, height - passage.ship.air_draft_cm - leg.margins.overhead_cm)
 }
 
-pub spec fn keeps_current_limit(leg: Leg, from: Int, to: Int) -> Bool {
+spec fn keeps_current_limit(leg: Leg, from: Int, to: Int) -> Bool {
   limit = leg.stretch.max_current_knots else return true
   current_is_within(limit.units, leg, from, to)
 }
 
 // The ship has the rule's tugs, or stays within one of its thresholds.
-pub spec fn obeys(rule: TugRule, passage: Passage, leg: Leg, from: Int, to: Int) -> Bool {
+spec fn obeys(rule: TugRule, passage: Passage, leg: Leg, from: Int, to: Int) -> Bool {
   leg.tugs >= rule.tugs
     or (rule.length_over_m is some(length) and passage.ship.length_m <= length)
     or (rule.draft_over_cm is some(draft) and passage.ship.draft_cm <= draft)
     or (rule.current_over_knots is some(knots) and current_is_within(knots.units, leg, from, to))
 }
 
-pub spec fn current_is_within(limit: Int, leg: Leg, from: Int, to: Int) -> Bool {
+spec fn current_is_within(limit: Int, leg: Leg, from: Int, to: Int) -> Bool {
   leg.current.stays_above(from, to, -limit) and leg.current.stays_below(from, to, limit)
 }
 

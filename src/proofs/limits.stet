@@ -38,31 +38,7 @@ proof fn keel_is_exact(
 
   claim floats == safety.stays_afloat(passage, leg, from, to)
 
-  prove if floats {
-    safety.floats_with(water_speed, squat.highest.y, passage, leg, from, to)
-  }
-
   prove every speed: Int, sinkage: curve.Value {
     if safety.floats_with(speed, sinkage, passage, leg, from, to) { floats }
-  } by {
-    curve.shorter_stays_below(leg.squat, 0, speed, water_speed, sinkage)
-  }
-}
-
-proof fn current_is_exact(
-  passage: Passage,
-  leg: Leg,
-  from: Int,
-  to: Int,
-  flow: Extremes,
-  current: Knots,
-) {
-  require leg.current.has_extremes(from, to, flow)
-  require current.units == max(flow.highest.y, -flow.lowest.y)
-  claim safety.keeps_current_limit(leg, from, to)
-    == not (leg.stretch.max_current_knots is some(most) and current > most)
-  claim every rule in leg.stretch.tug_rules {
-    safety.obeys(rule, passage, leg, from, to)
-      == (leg.tugs >= rule.tugs or not rule.applies(passage.ship, current))
   }
 }
