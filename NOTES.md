@@ -29,7 +29,8 @@ SPEC.md is silent on these. Each says what the program does today.
 - A plan covers the whole channel, in either direction. At departure the bow is at the start of the
   first stretch, and the passage ends when the stern leaves the last. Water outside isn't judged.
 - Speed changes at once as the bow enters a stretch. Past the last, the ship holds its last speed.
-- Entry times are rounded down to the second, and exit times up.
+- Entry times are rounded down to the second, and exit times up. Each stretch's time is first
+  rounded outward to the millisecond, so a time very near a whole second can move a second further.
 - A squat table with no row for 0 knots starts from no squat at rest.
 - A limit that's met exactly is kept. A bridge counts along the whole of its stretch, and squat is
   never credited to the clearance below it.

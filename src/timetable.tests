@@ -20,6 +20,13 @@ test "a long ship is in several short stretches at once" {
     == Occupancy { enters: 0, leaves: 72 + 36 + 180 + 1, slowest: 2, fastest: 20 }
 }
 
+test "thirds of a second that add up to a whole one are still rounded outward" {
+  // Each run takes 13 1/3 seconds, so the exact times are 40 and 80 seconds.
+  runs = List.filled(4, Run { length: 185.2, speed: 27 })
+  expect occupancies(runs, 370.4)[3]
+    == Occupancy { enters: 39, leaves: 81, slowest: 27, fastest: 27 }
+}
+
 // With so few speeds, every time is a whole number of ticks, and the model never rounds.
 type WholeKnots = Int where 1 <= it <= 7
 type WholeMeters = Int where 1 <= it <= 400
