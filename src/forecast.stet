@@ -29,8 +29,27 @@ pub data CurrentTable { readings: List<CurrentReading>, max_gap_minutes: GapMinu
 
 pub data CurrentReading { time: Instant, knots: Flow }
 
+// Whether `curve` has this table's readings and no others, and allows the same gaps.
+pub spec fn TideTable.matches(self, curve: Curve) -> Bool {
+  curve.max_gap == @max_gap_minutes * 60
+    and curve.points.size == @readings.size
+    and every i, reading in @readings {
+      curve.points[i].x == reading.time.seconds and curve.points[i].y == reading.height_cm
+    }
+}
+
+pub spec fn CurrentTable.matches(self, curve: Curve) -> Bool {
+  curve.max_gap == @max_gap_minutes * 60
+    and curve.points.size == @readings.size
+    and every i, reading in @readings {
+      curve.points[i].x == reading.time.seconds and curve.points[i].y == reading.knots.units
+    }
+}
+
 // Centimeters over seconds.
 pub fn TideTable.curve(self) -> Curve {
+  claim @matches(result)
+
   Curve {
     points: @readings.map(reading => Point { x: reading.time.seconds, y: reading.height_cm }),
     max_gap: @max_gap_minutes * 60,
@@ -39,6 +58,8 @@ pub fn TideTable.curve(self) -> Curve {
 
 // Hundredths of a knot over seconds.
 pub fn CurrentTable.curve(self) -> Curve {
+  claim @matches(result)
+
   Curve {
     points: @readings.map(reading => Point { x: reading.time.seconds, y: reading.knots.units }),
     max_gap: @max_gap_minutes * 60,

@@ -3,8 +3,9 @@
 import ./channel { Channel, Margins, Stretch }
 import ./curve { Curve }
 import ./forecast { Forecast }
+import ./inputs { Inputs }
 import ./plan { Direction, Plan }
-import ./ship { Ship, squat_curve }
+import ./ship { Ship, squat_curve, squat_matches }
 import ./timetable { Occupancy, Run }
 import ./units { Tugs }
 
@@ -43,32 +44,71 @@ Mismatch is Shown {
 }
 
 pub fn Passage.new(channel: Channel, forecast: Forecast, ship: Ship, plan: Plan) -> Passage {
+  spec inputs = Inputs { channel, forecast, ship, plan }
+
+  claim succeeds == inputs.names_agree()
+
   // No stretch is skipped.
   claim if succeeds { result.legs.size == channel.stretches.size }
+  claim if succeeds { inputs.describe(result) }
 
   known = Set.of(channel.stretches.map(stretch => stretch.name))
+  prove every name: Text {
+    known.has(name) == any stretch in channel.stretches { stretch.name == name }
+  }
+
   for name, _ in plan.stretches {
     if not known.has(name) { fail Mismatch.unknown_stretch(name) }
   }
+
+  prove every name, _ in plan.stretches { known.has(name) }
 
   route = match plan.direction {
     :inbound => copy channel.stretches
     :outbound => channel.stretches.reversed()
   }
 
+  prove route == inputs.route()
+  prove every stretch in route { channel.stretches.has(stretch) }
+  prove every stretch in channel.stretches { route.has(stretch) }
+
   steps = route.map(stretch => {
     plan.stretches.get(stretch.name) else fail Mismatch.unplanned_stretch(stretch.name)
   })
 
   runs = List.filled_by(route.size, i => Run { length: route[i].length_m, speed: steps[i].knots })
+  prove every i in 0..route.size { plan.stretches.get(route[i].name) == steps[i] }
+  prove runs == inputs.runs()
   occupancies = timetable.occupancies(runs, ship.length_m)
 
   tides = shared_curves(forecast.tides, table => table.curve())
   currents = shared_curves(forecast.currents, table => table.curve())
   squats = shared_curves(ship.squat, squat_curve)
 
+  prove every name: Text { tides.has(name) == forecast.tides.has(name) }
+  prove every name: Text { currents.has(name) == forecast.currents.has(name) }
+  prove every name: Text { squats.has(name) == ship.squat.has(name) }
+  prove every name, curve in tides {
+    forecast.tides.get(name) is some(table) and table.matches(curve)
+  }
+
+  prove every name, curve in currents {
+    forecast.currents.get(name) is some(table) and table.matches(curve)
+  }
+
+  prove every name, curve in squats {
+    ship.squat.get(name) is some(table) and squat_matches(table, curve)
+  }
+
   var legs = List<Leg>()
   for i, stretch in route {
+    invariant legs.size == i
+    invariant every j in 0..i {
+      legs[j].stretch == route[j] and legs[j].occupancy == occupancies[j]
+    }
+
+    invariant every leg in legs { inputs.supply(leg) }
+
     legs.push(Leg {
       stretch,
       margins: stretch.margins else channel.margins,
@@ -88,6 +128,11 @@ fn shared_curves<T: Owned>(
   tables: Map<Text, T>,
   curve_of: fn(T) -> Curve,
 ) -> Map<Text, Frozen<Curve>> {
+  claim every name: Text { result.has(name) == tables.has(name) }
+  claim every name, curve in result {
+    tables.get(name) is some(table) and curve.value == curve_of(table)
+  }
+
   var curves = Map<Text, Frozen<Curve>>()
   for name, table in tables { curves[name] = Frozen.of(curve_of(table)) }
   curves

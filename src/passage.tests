@@ -38,3 +38,14 @@ test "each table that a stretch names has to exist" {
   sample.channel.stretches[1].tide = "z"
   expect sample.passage() fails Mismatch.no_tide_table("z")
 }
+
+test "a mismatch says which name is at fault" {
+  (mismatch, text) = each(
+    (Mismatch.unknown_stretch("x"), `the plan names "x", which isn't a stretch of the channel`),
+    (Mismatch.unplanned_stretch("x"), `the plan has no speed for "x"`),
+    (Mismatch.no_tide_table("x"), `the forecast has no tide table named "x"`),
+    (Mismatch.no_current_table("x"), `the forecast has no current table named "x"`),
+    (Mismatch.no_squat_table("x"), `the ship has no squat table named "x"`),
+  )
+  expect "{mismatch}" == text
+}

@@ -22,8 +22,23 @@ pub type SquatTable = List<SquatRow>
     every i in 1..it.size { it[i - 1].knots < it[i].knots },
     "needs each row to be faster than the one before"
 
+// Whether `curve` has the table's rows, after a point at rest if the table has no row for that.
+// No two rows are too far apart.
+pub spec fn squat_matches(table: SquatTable, curve: Curve) -> Bool {
+  added = if table.any(row => row.knots == 0) { 0 } else { 1 }
+
+  curve.points.size == added + table.size
+    and (added == 0 or curve.points[0] == Point { x: 0, y: 0 })
+    and (every i, row in table {
+      curve.points[added + i].x == row.knots.units and curve.points[added + i].y == row.squat_cm
+    })
+    and every row in table { row.knots.units <= curve.max_gap }
+}
+
 // Centimeters over hundredths of a knot. A hull at rest doesn't sink, unless the table says so.
 pub fn squat_curve(table: SquatTable) -> Curve {
+  claim squat_matches(table, result)
+
   var points = table.map(row => Point { x: row.knots.units, y: row.squat_cm })
   if points[0].x > 0 { points.insert(0, Point { x: 0, y: 0 }) }
 
