@@ -36,6 +36,9 @@ SPEC.md is silent on these. Each says what the program does today.
   never credited to the clearance below it.
 - Squat is the most that the table gives at any speed up to the greatest through the water.
 - A tide or current table only has to cover the time that the ship is in a stretch that uses it.
+- A refusal says "a limit is broken" if any stretch that has all of its data breaks one, and
+  otherwise "data is missing". A stretch that lacks any table isn't held to its limits, so "data is
+  missing" doesn't promise that more data would clear the passage.
 - The tightest point is the keel or bridge clearance with the fewest centimeters to spare over its
   margin. Ties go to the stretch sailed first, then the keel, then the earliest reading or end of
   the ship's stay. Stretches that lack data aren't measured, so they're left out.

@@ -4,7 +4,8 @@ import ./limits { Clearance, Finding, measure }
 import ./passage { Passage }
 import ./safety
 
-// A passage that both breaks a limit and lacks data is `breaks_limits`, since more data can't help.
+// A passage that breaks a limit in one stretch and lacks data in another is `breaks_limits`, since
+// more data can't help. A stretch that lacks data isn't held to any limit.
 pub type Verdict = cleared | breaks_limits | lacks_data
 
 // There's one finding for each leg of the passage.
@@ -17,6 +18,14 @@ pub data Tightest { leg: Size, side: Side, clearance: Clearance }
 
 pub fn judge(passage: Passage, departure: Seconds) -> Judgment {
   claim (result.verdict is :cleared) == safety.is_safe_throughout(passage, departure)
+
+  // A limit is only said to be broken where the tables show it, and data is only said to be missing
+  // where a table falls short.
+  claim (result.verdict is :breaks_limits)
+    == any leg in passage.legs { safety.is_shown_unsafe(passage, leg, departure) }
+  claim if result.verdict is :lacks_data {
+    any leg in passage.legs { not safety.has_data(passage, leg, departure) }
+  }
 
   // Whatever the rules for a stretch say, no ship is cleared without a tide to float on.
   claim if result.verdict is :cleared {

@@ -47,6 +47,14 @@ test "a broken limit is reported ahead of missing data" {
   expect sample.judgment().verdict == :breaks_limits
 }
 
+test "a stretch that lacks one table isn't held to the limits that the others would show" {
+  var sample = Sample.new()
+  sample.set_tide([0, 0, 301, 0, 0])
+  sample.set_current([0, 0, 0])
+  expect sample.judgment().verdict == :lacks_data
+  expect sample.judgment().findings[1] == :beyond(:current)
+}
+
 test "with nothing measured, there's no tightest point" {
   expect Sample.new().judgment(each(-100_000, 253_402_300_799))
     == Judgment { verdict: :lacks_data, findings: [:beyond(:tide), :beyond(:tide)], tightest: none }

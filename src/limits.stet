@@ -57,11 +57,21 @@ pub fn measure(passage: Passage, leg: Leg, departure: Seconds) -> Finding {
   claim result.is_clear() == safety.is_safe(passage, leg, departure)
   claim if result.is_clear() { safety.touches_nothing(passage, leg, departure) }
 
+  // The reason for a refusal is true: a table falls short, or just these limits are broken.
+  claim (result is :measured(_)) == safety.has_data(passage, leg, departure)
+  claim if result is :beyond(table) { not safety.reaches(table, passage, leg, departure) }
+  claim if result is :measured(measured) {
+    every limit: Limit {
+      measured.breaks(limit) == not safety.keeps(limit, passage, leg, departure)
+    }
+  }
+
   from = departure + leg.occupancy.enters
   to = departure + leg.occupancy.leaves
   tide = leg.tide.extremes(from, to) else return :beyond(:tide)
   flow = leg.current.extremes(from, to) else return :beyond(:current)
   water_speed = greatest_water_speed(leg.occupancy, passage.direction, flow)
+  proof water_speed_is_least(passage, leg, from, to, flow, water_speed)
   squat = leg.squat.extremes(0, water_speed) else return :beyond(:squat)
   current = Knots.units(max(flow.highest.y, -flow.lowest.y))
 
@@ -86,7 +96,6 @@ pub fn measure(passage: Passage, leg: Leg, departure: Seconds) -> Finding {
     tugs_needed: leg.stretch.tugs_needed(passage.ship, current),
   }
 
-  proof water_speed_is_least(passage, leg, from, to, flow, water_speed)
   proof keel_is_exact(
     passage, leg, from, to, tide, water_speed, squat, measured.under_keel.required_cm,
   )

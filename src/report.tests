@@ -37,6 +37,18 @@ test "a stretch with no data is named, and gets no figures" {
   expect report[7].words().list().join(" ") == "reach 00:06:00 00:19:12 ? ? ? ? ? ? ?"
 }
 
+test "the table that falls short is the one that's named" {
+  var sample = Sample.new()
+  sample.set_current([-2.01, 0, 0, 0])
+
+  expect sample.report()[..4].join("\n") == """
+    NOT CLEARED (data is missing): Petrel, inbound, departing 1970-01-01T00:00:00Z
+      bar: the speed through the water is beyond the squat table
+      reach: the current table doesn't cover the ship's time here
+    Tightest point: unknown
+    """
+}
+
 test "times are local, and say when they pass midnight" {
   row = Sample.new().report(offset: -10)[6]
   expect row.words().list().join(" ")

@@ -2,6 +2,7 @@
 // hold the code to. It speaks of the exact curves at every second, and calls none of that code.
 import ./channel { TugRule }
 import ./curve { Value }
+import ./limits { Limit, Table }
 import ./passage { Leg, Passage }
 
 pub spec fn is_safe(passage: Passage, leg: Leg, departure: Int) -> Bool {
@@ -14,6 +15,45 @@ pub spec fn is_safe(passage: Passage, leg: Leg, departure: Int) -> Bool {
     and fits_under_bridge(passage, leg, from, to)
     and keeps_current_limit(leg, from, to)
     and every rule in leg.stretch.tug_rules { obeys(rule, passage, leg, from, to) }
+}
+
+// Whether one of the tables reaches far enough. The squat table has to reach a speed through the
+// water that the ship never exceeds.
+pub spec fn reaches(table: Table, passage: Passage, leg: Leg, departure: Int) -> Bool {
+  from = departure + leg.occupancy.enters
+  to = departure + leg.occupancy.leaves
+
+  match table {
+    :tide => leg.tide.covers(from, to)
+    :current => leg.current.covers(from, to)
+    :squat => any speed: Int {
+      water_speed_is_within(speed, passage, leg, from, to) and leg.squat.covers(0, speed)
+    }
+  }
+}
+
+pub spec fn has_data(passage: Passage, leg: Leg, departure: Int) -> Bool {
+  reaches(:tide, passage, leg, departure)
+    and reaches(:current, passage, leg, departure)
+    and reaches(:squat, passage, leg, departure)
+}
+
+// Whether the ship keeps one of the limits. This only means something where there's data.
+pub spec fn keeps(limit: Limit, passage: Passage, leg: Leg, departure: Int) -> Bool {
+  from = departure + leg.occupancy.enters
+  to = departure + leg.occupancy.leaves
+
+  match limit {
+    :under_keel => stays_afloat(passage, leg, from, to)
+    :overhead => fits_under_bridge(passage, leg, from, to)
+    :current => keeps_current_limit(leg, from, to)
+    :tugs => every rule in leg.stretch.tug_rules { obeys(rule, passage, leg, from, to) }
+  }
+}
+
+// The tables cover the ship in this stretch, and show that it isn't safe there.
+pub spec fn is_shown_unsafe(passage: Passage, leg: Leg, departure: Int) -> Bool {
+  has_data(passage, leg, departure) and not is_safe(passage, leg, departure)
 }
 
 // There's a speed through the water that the ship never exceeds, and a squat that it never exceeds
