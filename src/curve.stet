@@ -50,6 +50,22 @@ pub spec fn Curve.has_extremes(self, from: Int, to: Int, found: Extremes) -> Boo
     and (every level: Int { @stays_below(from, to, level) == (level >= found.highest.y) })
 }
 
+// Whether `x` is between `from` and `to`, and the exact curve there is below `level + 1`.
+pub spec fn Curve.dips_to(self, from: Int, to: Int, x: Int, level: Int) -> Bool {
+  from <= x <= to and not @stays_above(x, x, level + 1)
+}
+
+// Whether `x` is between `from` and `to`, and the exact curve there is above `level - 1`.
+pub spec fn Curve.rises_to(self, from: Int, to: Int, x: Int, level: Int) -> Bool {
+  from <= x <= to and not @stays_below(x, x, level - 1)
+}
+
+// Whether the exact curve comes within 1 of each extreme, at the position that's given for it.
+spec fn Curve.meets(self, from: Int, to: Int, found: Extremes) -> Bool {
+  @dips_to(from, to, found.lowest.x, found.lowest.y)
+    and @rises_to(from, to, found.highest.x, found.highest.y)
+}
+
 spec fn line_stays_above(a: Point, b: Point, from: Int, to: Int, level: Int) -> Bool {
   every x in max(from, a.x)..min(to, b.x) + 1 { scaled_height(a, b, x) >= level * (b.x - a.x) }
 }
@@ -64,6 +80,7 @@ pub fn Curve.extremes(self, from: Int, to: Int) -> Extremes? {
   require from <= to
   claim (result is not none) == @covers(from, to)
   claim if result is some(found) { @has_extremes(from, to, found) }
+  claim if result is some(found) { @meets(from, to, found) }
   claim if result is some(found) {
     any point in @points { point.y <= found.highest.y }
   }
@@ -84,6 +101,8 @@ pub fn Curve.extremes(self, from: Int, to: Int) -> Extremes? {
     invariant every j in 1..i {
       line_stays_below(@points[j - 1], @points[j], from, to, found.highest.y)
     }
+
+    invariant @meets(from, to, found)
 
     a = @points[i - 1]
     b = @points[i]
@@ -115,8 +134,9 @@ fn line_extremes(a: Point, b: Point, from: Int, to: Int) -> Extremes {
   require a.x < b.x, from <= to, from <= b.x, a.x <= to
   claim line_stays_above(a, b, from, to, result.lowest.y)
   claim line_stays_below(a, b, from, to, result.highest.y)
-  claim not line_stays_above(a, b, from, to, result.lowest.y + 1)
-  claim not line_stays_below(a, b, from, to, result.highest.y - 1)
+  claim from <= result.lowest.x <= to and from <= result.highest.x <= to
+  claim not line_stays_above(a, b, result.lowest.x, result.lowest.x, result.lowest.y + 1)
+  claim not line_stays_below(a, b, result.highest.x, result.highest.x, result.highest.y - 1)
 
   start = max(from, a.x)
   end = min(to, b.x)

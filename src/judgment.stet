@@ -1,6 +1,6 @@
 // Judges a whole passage for one departure time.
 import ./instant { Seconds }
-import ./limits { Clearance, Finding, measure }
+import ./limits { Clearance, Finding, Gap, measure }
 import ./passage { Passage }
 import ./safety
 
@@ -44,6 +44,20 @@ pub fn judge(passage: Passage, departure: Seconds) -> Judgment {
   claim result.findings == passage.legs.map(leg => measure(passage, leg, departure))
   claim is_among(result.findings, result.tightest)
   claim every finding in result.findings { is_no_tighter(finding, result.tightest) }
+  claim if result.tightest is some(point) { is_first(result.findings, point) }
+
+  // So what it has to spare is just what the ship really has, in the stretches with data.
+  claim (result.tightest is not none)
+    == any leg in passage.legs { safety.has_data(passage, leg, departure) }
+  claim if result.tightest is some(point) {
+    every cm: Gap {
+      (cm <= point.clearance.spare_cm()) == every leg in passage.legs {
+        if safety.has_data(passage, leg, departure) {
+          safety.has_to_spare(cm, passage, leg, departure)
+        }
+      }
+    }
+  }
 
   findings = passage.legs.map(leg => measure(passage, leg, departure))
   Judgment { verdict: verdict(findings), tightest: tightest(findings), findings }
@@ -71,6 +85,7 @@ fn clearance_on(side: Side, finding: Finding) -> Clearance? {
 fn tightest(findings: [Finding]) -> Tightest? {
   claim is_among(findings, result)
   claim every finding in findings { is_no_tighter(finding, result) }
+  claim if result is some(point) { is_first(findings, point) }
 
   var found: Tightest? = none
   for leg, finding in findings {
@@ -86,7 +101,12 @@ fn tightest(findings: [Finding]) -> Tightest? {
 
 spec fn is_among(findings: [Finding], tightest: Tightest?) -> Bool {
   point = tightest else return true
-  point.leg < findings.size and clearance_on(point.side, findings[point.leg]) == point.clearance
+  finding = findings.get(point.leg) else return false
+  :measured(measured) = finding else return false
+  match point.side {
+    :under_keel => measured.under_keel == point.clearance
+    :overhead => measured.overhead == point.clearance
+  }
 }
 
 spec fn is_no_tighter(finding: Finding, tightest: Tightest?) -> Bool {
@@ -95,4 +115,17 @@ spec fn is_no_tighter(finding: Finding, tightest: Tightest?) -> Bool {
   least = point.clearance.spare_cm()
   measured.under_keel.spare_cm() >= least
     and if measured.overhead is some(overhead) { overhead.spare_cm() >= least }
+}
+
+// Whether every clearance that comes before `point` has more to spare.
+spec fn is_first(findings: [Finding], point: Tightest) -> Bool {
+  least = point.clearance.spare_cm()
+  every leg, finding in findings {
+    if finding is :measured(measured) {
+      (if leg < point.leg { measured.has_to_spare(least + 1) })
+        and if leg == point.leg and point.side is :overhead {
+          measured.under_keel.spare_cm() > least
+        }
+    }
+  }
 }

@@ -30,6 +30,15 @@ test "of two points that are equally tight, the earlier leg's is reported" {
   expect sample.judgment().tightest == point(0, :under_keel, 200, 100, 0)
 }
 
+test "of a keel and a bridge that are equally tight, the keel is reported" {
+  var sample = Sample.new()
+  sample.channel.stretches[0].depth_cm = 2000
+  sample.channel.stretches[1].bridge_height_cm = 4475
+  expect sample.judgment().tightest == point(1, :under_keel, 375, 100, 360)
+  sample.channel.stretches[1].bridge_height_cm = 4474
+  expect sample.judgment().tightest == point(1, :overhead, 474, 200, 360)
+}
+
 test "one broken limit refuses the passage" {
   var sample = Sample.new()
   sample.set_tide([0, 0, 301, 0, 0])

@@ -3,6 +3,7 @@
 part proofs/limits
 
 import ./curve { Extremes }
+import ./figures
 import ./instant { Seconds }
 import ./passage { Leg, Passage }
 import ./plan { Direction }
@@ -49,6 +50,11 @@ pub fn Measurements.breaks(self, limit: Limit) -> Bool {
   }
 }
 
+pub spec fn Measurements.has_to_spare(self, cm: Int) -> Bool {
+  @under_keel.actual_cm - @under_keel.required_cm >= cm
+    and if @overhead is some(overhead) { overhead.actual_cm - overhead.required_cm >= cm }
+}
+
 pub fn Finding.is_clear(self) -> Bool {
   self is :measured(measured) and not Limit.all.any(limit => measured.breaks(limit))
 }
@@ -63,6 +69,14 @@ pub fn measure(passage: Passage, leg: Leg, departure: Seconds) -> Finding {
   claim if result is :measured(measured) {
     every limit: Limit {
       measured.breaks(limit) == not safety.keeps(limit, passage, leg, departure)
+    }
+  }
+
+  // Each figure is the exact one, rounded toward caution and no further.
+  claim if result is :measured(measured) { figures.are_true(measured, passage, leg, departure) }
+  claim if result is :measured(measured) {
+    every cm: Gap {
+      measured.has_to_spare(cm) == safety.has_to_spare(cm, passage, leg, departure)
     }
   }
 
@@ -96,9 +110,7 @@ pub fn measure(passage: Passage, leg: Leg, departure: Seconds) -> Finding {
     tugs_needed: leg.stretch.tugs_needed(passage.ship, current),
   }
 
-  proof keel_is_exact(
-    passage, leg, from, to, tide, water_speed, squat, measured.under_keel.required_cm,
-  )
+  proof keel_is_exact(passage, leg, from, to, tide, water_speed, squat)
   :measured(measured)
 }
 

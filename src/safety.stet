@@ -14,7 +14,7 @@ pub spec fn is_safe(passage: Passage, leg: Leg, departure: Int) -> Bool {
     and stays_afloat(passage, leg, from, to)
     and fits_under_bridge(passage, leg, from, to)
     and keeps_current_limit(leg, from, to)
-    and every rule in leg.stretch.tug_rules { obeys(rule, passage, leg, from, to) }
+    and tugs_suffice(leg.tugs, passage, leg, from, to)
 }
 
 // Whether one of the tables reaches far enough. The squat table has to reach a speed through the
@@ -47,7 +47,7 @@ pub spec fn keeps(limit: Limit, passage: Passage, leg: Leg, departure: Int) -> B
     :under_keel => stays_afloat(passage, leg, from, to)
     :overhead => fits_under_bridge(passage, leg, from, to)
     :current => keeps_current_limit(leg, from, to)
-    :tugs => every rule in leg.stretch.tug_rules { obeys(rule, passage, leg, from, to) }
+    :tugs => tugs_suffice(leg.tugs, passage, leg, from, to)
   }
 }
 
@@ -56,28 +56,34 @@ pub spec fn is_shown_unsafe(passage: Passage, leg: Leg, departure: Int) -> Bool 
   has_data(passage, leg, departure) and not is_safe(passage, leg, departure)
 }
 
-// There's a speed through the water that the ship never exceeds, and a squat that it never exceeds
-// up to that speed, and with that squat the keel always has its margin.
 pub spec fn stays_afloat(passage: Passage, leg: Leg, from: Int, to: Int) -> Bool {
-  any speed: Int, squat: Value { floats_with(speed, squat, passage, leg, from, to) }
+  keel_clears(keel_margin(passage, leg), passage, leg, from, to)
+}
+
+pub spec fn keel_margin(passage: Passage, leg: Leg) -> Int {
+  share = passage.ship.draft_cm * leg.margins.under_keel_percent.units
+  max(leg.margins.under_keel_cm, share.ceil_div(10_000))
+}
+
+// There's a speed through the water that the ship never exceeds, and a squat that it never exceeds
+// up to that speed, and with that squat the keel is always at least `cm` above the bottom.
+pub spec fn keel_clears(cm: Int, passage: Passage, leg: Leg, from: Int, to: Int) -> Bool {
+  any speed: Int, squat: Value { floats_with(speed, squat, cm, passage, leg, from, to) }
 }
 
 pub spec fn floats_with(
   speed: Int,
   squat: Int,
+  cm: Int,
   passage: Passage,
   leg: Leg,
   from: Int,
   to: Int,
 ) -> Bool {
-  draft = passage.ship.draft_cm
-  margin =
-    max(leg.margins.under_keel_cm, (draft * leg.margins.under_keel_percent.units).ceil_div(10_000))
-
   water_speed_is_within(speed, passage, leg, from, to)
     and leg.squat.covers(0, speed)
     and leg.squat.stays_below(0, speed, squat)
-    and leg.tide.stays_above(from, to, draft + squat + margin - leg.stretch.depth_cm)
+    and leg.tide.stays_above(from, to, passage.ship.draft_cm + squat + cm - leg.stretch.depth_cm)
 }
 
 // Whether the current is always within `speed` of each of the ship's speeds over the ground.
@@ -96,8 +102,13 @@ pub spec fn water_speed_is_within(
 }
 
 spec fn fits_under_bridge(passage: Passage, leg: Leg, from: Int, to: Int) -> Bool {
+  mast_clears(leg.margins.overhead_cm, passage, leg, from, to)
+}
+
+// Whether the mast is always at least `cm` below the stretch's bridge, if it has one.
+pub spec fn mast_clears(cm: Int, passage: Passage, leg: Leg, from: Int, to: Int) -> Bool {
   height = leg.stretch.bridge_height_cm else return true
-  leg.tide.stays_below(from, to, height - passage.ship.air_draft_cm - leg.margins.overhead_cm)
+  leg.tide.stays_below(from, to, height - passage.ship.air_draft_cm - cm)
 }
 
 spec fn keeps_current_limit(leg: Leg, from: Int, to: Int) -> Bool {
@@ -105,20 +116,34 @@ spec fn keeps_current_limit(leg: Leg, from: Int, to: Int) -> Bool {
   current_is_within(limit.units, leg, from, to)
 }
 
-// The ship has the rule's tugs, or stays within one of its thresholds.
-spec fn obeys(rule: TugRule, passage: Passage, leg: Leg, from: Int, to: Int) -> Bool {
-  leg.tugs >= rule.tugs
-    or (rule.length_over_m is some(length) and passage.ship.length_m <= length)
+pub spec fn tugs_suffice(tugs: Int, passage: Passage, leg: Leg, from: Int, to: Int) -> Bool {
+  every rule in leg.stretch.tug_rules {
+    tugs >= rule.tugs or is_exempt(rule, passage, leg, from, to)
+  }
+}
+
+// The ship stays within one of the rule's thresholds.
+spec fn is_exempt(rule: TugRule, passage: Passage, leg: Leg, from: Int, to: Int) -> Bool {
+  (rule.length_over_m is some(length) and passage.ship.length_m <= length)
     or (rule.draft_over_cm is some(draft) and passage.ship.draft_cm <= draft)
     or (rule.current_over_knots is some(knots) and current_is_within(knots.units, leg, from, to))
 }
 
-spec fn current_is_within(limit: Int, leg: Leg, from: Int, to: Int) -> Bool {
+pub spec fn current_is_within(limit: Int, leg: Leg, from: Int, to: Int) -> Bool {
   leg.current.stays_above(from, to, -limit) and leg.current.stays_below(from, to, limit)
 }
 
 pub spec fn is_safe_throughout(passage: Passage, departure: Int) -> Bool {
   every leg in passage.legs { is_safe(passage, leg, departure) }
+}
+
+// Whether the keel and the mast always have at least `cm` more than their margins.
+pub spec fn has_to_spare(cm: Int, passage: Passage, leg: Leg, departure: Int) -> Bool {
+  from = departure + leg.occupancy.enters
+  to = departure + leg.occupancy.leaves
+
+  keel_clears(keel_margin(passage, leg) + cm, passage, leg, from, to)
+    and mast_clears(leg.margins.overhead_cm + cm, passage, leg, from, to)
 }
 
 // The harm that must never happen, stated without margins or squat tables.

@@ -24,21 +24,26 @@ proof fn keel_is_exact(
   tide: Extremes,
   water_speed: Int,
   squat: Extremes,
-  margin: Int,
 ) {
-  spec floats =
-    leg.stretch.depth_cm + tide.lowest.y - passage.ship.draft_cm - squat.highest.y >= margin
+  spec room = leg.stretch.depth_cm + tide.lowest.y - passage.ship.draft_cm - squat.highest.y
 
   require 0 <= water_speed <= Int.max_value(), leg.tide.has_extremes(from, to, tide)
   require leg.squat.covers(0, water_speed), leg.squat.has_extremes(0, water_speed, squat)
-  require margin == leg.margins.under_keel(passage.ship.draft_cm)
   require every speed: Int {
     safety.water_speed_is_within(speed, passage, leg, from, to) == (speed >= water_speed)
   }
 
-  claim floats == safety.stays_afloat(passage, leg, from, to)
+  claim every cm: i32 {
+    safety.keel_clears(cm, passage, leg, from, to) == (cm <= room)
+  }
 
-  prove every speed: Int, sinkage: curve.Value {
-    if safety.floats_with(speed, sinkage, passage, leg, from, to) { floats }
+  prove every speed: Int, sinkage: curve.Value, cm: i32 {
+    if safety.floats_with(speed, sinkage, cm, passage, leg, from, to) { cm <= room }
+  }
+
+  prove every cm: i32 {
+    if cm <= room {
+      safety.floats_with(water_speed, squat.highest.y, cm, passage, leg, from, to)
+    }
   }
 }
