@@ -1,0 +1,83 @@
+// Lemmas for `holds_between`.
+part of exact
+
+proof fn is_spanned(curve: Curve, from: Int, to: Int, x: Fraction, count: Int) {
+  require curve.covers(from, to), x.is_within(from, to)
+  require 2 <= count <= curve.points.size, x.is_at_most(curve.points[count - 1].x)
+  claim any i in 1..count {
+    spans(curve.points[i - 1], curve.points[i], curve.max_gap, x)
+  }
+
+  decreases count
+
+  a = curve.points[count - 2]
+  b = curve.points[count - 1]
+  if x.is_at_least(a.x) {
+    prove if not x.is_at_most(a.x) { a.x < to }
+    prove if not x.is_at_least(b.x) { from < b.x }
+    prove spans(a, b, curve.max_gap, x)
+  } else {
+    prove x.is_at_least(curve.points[0].x)
+    is_spanned(curve, from, to, x, count - 1)
+  }
+}
+
+proof fn reads_a_line(points: [Point], max_gap: Int, x: Fraction) {
+  require any i in 1..points.size { spans(points[i - 1], points[i], max_gap, x) }
+  claim any i in 1..points.size {
+    spans(points[i - 1], points[i], max_gap, x)
+      and read_off(points, max_gap, x) == on_line(points[i - 1], points[i], x)
+  }
+
+  if not spans(points[points.size - 2], points[points.size - 1], max_gap, x) {
+    reads_a_line(points[..points.size - 1], max_gap, x)
+  }
+}
+
+// A line is lowest at one end of a range, and highest at the other.
+proof fn line_is_bounded(curve: Curve, from: Int, to: Int, x: Fraction, i: Int) {
+  spec a = curve.points[i - 1]
+  spec b = curve.points[i]
+
+  require 1 <= i < curve.points.size, x.is_within(from, to), x.is_within(a.x, b.x)
+
+  claim bounds(curve, from, to, on_line(a, b, x))
+
+  start = max(from, a.x)
+  end = min(to, b.x)
+  prove x.is_within(start, end)
+  prove start <= end
+  low = if a.y <= b.y { start } else { end }
+  high = if a.y <= b.y { end } else { start }
+  prove every level: Int {
+    if curve.stays_above(from, to, level) { on_line(a, b, x).is_at_least(level) }
+  } by {
+    prove a.y * (b.x - low) + b.y * (low - a.x) >= level * (b.x - a.x)
+    above_its_low_end(a, b, x, low, level)
+  }
+
+  prove every level: Int {
+    if curve.stays_below(from, to, level) { on_line(a, b, x).is_at_most(level) }
+  } by {
+    prove a.y * (b.x - high) + b.y * (high - a.x) <= level * (b.x - a.x)
+    below_its_high_end(a, b, x, high, level)
+  }
+}
+
+proof fn above_its_low_end(a: Point, b: Point, x: Fraction, low: Int, level: Int) {
+  require a.x < b.x, if a.y <= b.y { x.is_at_least(low) } else { x.is_at_most(low) }
+  require a.y * (b.x - low) + b.y * (low - a.x) >= level * (b.x - a.x)
+  claim on_line(a, b, x).is_at_least(level)
+
+  prove (b.y - a.y) * (x.numerator - low * x.denominator) >= 0
+  prove (a.y * (b.x - low) + b.y * (low - a.x) - level * (b.x - a.x)) * x.denominator >= 0
+}
+
+proof fn below_its_high_end(a: Point, b: Point, x: Fraction, high: Int, level: Int) {
+  require a.x < b.x, if a.y <= b.y { x.is_at_most(high) } else { x.is_at_least(high) }
+  require a.y * (b.x - high) + b.y * (high - a.x) <= level * (b.x - a.x)
+  claim on_line(a, b, x).is_at_most(level)
+
+  prove (b.y - a.y) * (x.numerator - high * x.denominator) <= 0
+  prove (a.y * (b.x - high) + b.y * (high - a.x) - level * (b.x - a.x)) * x.denominator <= 0
+}
