@@ -50,10 +50,12 @@ spec fn has_true_keel(
   to: Int,
 ) -> Bool {
   keel = measured.under_keel
+  at_rest_cm = leg.stretch.depth_cm + measured.lowest_tide_cm - passage.ship.draft_cm
 
   (every cm: Gap {
     safety.keel_clears(cm, passage, leg, from, to) == (cm <= keel.actual_cm)
   })
+    and keel.actual_cm == at_rest_cm - measured.squat_cm
     and keel.required_cm == safety.keel_margin(passage, leg)
     and leg.tide.dips_to(from, to, keel.at, measured.lowest_tide_cm)
 }

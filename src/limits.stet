@@ -27,8 +27,8 @@ pub data Measurements {
   tugs_needed: Tugs,
 }
 
-// The greatest speed through the water, in knots.
-pub type WaterSpeed = Decimal(2)
+// The greatest speed through the water, in knots. At most, it's a ship's speed plus a current's.
+pub type WaterSpeed = Decimal(2) where 0 <= it <= 20_000
 
 // `at` is when the tide is at its worst, in seconds since 1970.
 pub data Clearance { actual_cm: Gap, required_cm: Gap, at: Int }

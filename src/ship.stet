@@ -32,7 +32,7 @@ pub spec fn squat_matches(table: SquatTable, curve: Curve) -> Bool {
     and (every i, row in table {
       curve.points[added + i].x == row.knots.units and curve.points[added + i].y == row.squat_cm
     })
-    and every row in table { row.knots.units <= curve.max_gap }
+    and curve.max_gap == Int.max_value()
 }
 
 // Centimeters over hundredths of a knot. A hull at rest doesn't sink, unless the table says so.

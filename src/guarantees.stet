@@ -1,0 +1,176 @@
+// What a controller can rely on, from the four inputs to the verdict. These claims speak of the
+// real hull at any instant, and read the supplied tables exactly. They don't use safety.stet, or
+// anything that a `Passage` holds, so they would also catch a mistake in those.
+part proofs/guarantees
+
+import ./channel { Stretch }
+import ./curve { Curve, Point }
+import ./exact { Fraction, read_off }
+import ./figures
+import ./forecast { CurrentTable, TideTable }
+import ./inputs { Inputs }
+import ./instant { Seconds }
+import ./judgment { judge }
+import ./limits { Measurements }
+import ./motion
+import ./passage { Leg, Passage }
+import ./safety
+import ./ship { Ship, SquatTable, squat_matches }
+import ./timetable { Run }
+
+// One instant of a passage, in seconds since 1970, with a stretch of the route and a speed over the
+// ground in hundredths of a knot.
+pub spec data Situation { now: Fraction, leg: Int, speed: Int }
+
+// A cleared ship has data for every instant that any part of it is in a stretch, and keeps every
+// limit then.
+pub proof fn a_cleared_ship_is_safe(inputs: Inputs, departure: Seconds, situation: Situation) {
+  require arises(situation, inputs, departure)
+  claim if Passage.new(inputs.channel, inputs.forecast, inputs.ship, inputs.plan) returns passage {
+    if judge(passage, departure) returns judgment and judgment.verdict is :cleared {
+      conditions(situation, inputs) is some(real)
+        and keeps_limits(real, inputs, inputs.route()[situation.leg])
+    }
+  } by {
+    if Passage.new(inputs.channel, inputs.forecast, inputs.ship, inputs.plan) returns passage {
+      if judge(passage, departure) returns judgment and judgment.verdict is :cleared {
+        leg = passage.legs[situation.leg]
+        prove safety.is_safe(passage, leg, departure)
+        if judgment.findings[situation.leg] is :measured(measured) {
+          figures_bound_conditions(inputs, passage, departure, situation, measured)
+          if conditions(situation, inputs) is some(real) {
+            limits_are_kept(inputs, passage, leg, departure, measured, real)
+          }
+        }
+      }
+    }
+  }
+}
+
+// Cleared or not, no reported clearance is ever more than the ship really has, and no reported
+// current is less.
+pub proof fn no_figure_flatters(inputs: Inputs, departure: Seconds, situation: Situation) {
+  require arises(situation, inputs, departure)
+  claim if Passage.new(inputs.channel, inputs.forecast, inputs.ship, inputs.plan) returns passage {
+    if judge(passage, departure) returns judgment
+        and judgment.findings[situation.leg] is :measured(measured) {
+      conditions(situation, inputs) is some(real) and is_no_worse(real, measured)
+    }
+  } by {
+    if Passage.new(inputs.channel, inputs.forecast, inputs.ship, inputs.plan) returns passage {
+      if judge(passage, departure) returns judgment
+          and judgment.findings[situation.leg] is :measured(measured) {
+        figures_bound_conditions(inputs, passage, departure, situation, measured)
+      }
+    }
+  }
+}
+
+// The claims above aren't empty: they apply wherever the bow is, until the stern has left.
+pub proof fn every_position_arises(inputs: Inputs, departure: Seconds, leg: Int, bow: Int) {
+  spec runs = inputs.runs()
+  spec bow_in = motion.start_of(runs, leg)
+  spec stern_out = motion.start_of(runs, leg + 1) + inputs.ship.length_m.units
+  spec now = time_to(runs, bow).plus(departure)
+
+  require 0 <= leg < inputs.channel.stretches.size, bow_in <= bow < stern_out
+
+  claim arises(Situation { now, leg, speed: motion.speed_at(runs, bow) }, inputs, departure)
+
+  time_moves_on(runs, bow_in, bow)
+  time_moves_on(runs, bow, stern_out)
+}
+
+// Whether part of the hull is in the stretch at that instant, and the speed is one that the ship
+// makes at some time while it's there.
+pub spec fn arises(situation: Situation, inputs: Inputs, departure: Int) -> Bool {
+  runs = inputs.runs()
+  if not (0 <= situation.leg < runs.size) { return false }
+
+  bow_in = motion.start_of(runs, situation.leg)
+  stern_out = motion.start_of(runs, situation.leg + 1) + inputs.ship.length_m.units
+  elapsed = situation.now.plus(-departure)
+  elapsed.minus(time_to(runs, bow_in)).is_at_least(0)
+    and elapsed.minus(time_to(runs, stern_out)).is_at_most(0)
+    and any bow in bow_in..stern_out { motion.speed_at(runs, bow) == situation.speed }
+}
+
+spec fn time_to(runs: [Run], bow: Int) -> Fraction {
+  require runs.size > 0
+
+  Fraction { numerator: motion.ticks_to(runs, bow), denominator: motion.ticks_per_second(runs) }
+}
+
+// The clearances are in centimeters, and the current is in hundredths of a knot.
+pub spec data Conditions { under_keel: Fraction, overhead: Fraction?, current: Fraction }
+
+// This is none if a supplied table is silent.
+pub spec fn conditions(situation: Situation, inputs: Inputs) -> Conditions? {
+  stretch = try inputs.route().get(situation.leg)
+  tide = try tide_at(try inputs.forecast.tides.get(stretch.tide), situation.now)
+  current = try current_at(try inputs.forecast.currents.get(stretch.current), situation.now)
+  toward_berth = if inputs.plan.direction is :inbound { situation.speed } else { -situation.speed }
+  squat = try squat_at(try inputs.ship.squat.get(stretch.squat), current.plus(-toward_berth).abs())
+  conditions_from(tide, current, squat, stretch, inputs.ship)
+}
+
+spec fn conditions_from(
+  tide: Fraction,
+  current: Fraction,
+  squat: Fraction,
+  stretch: Stretch,
+  ship: Ship,
+) -> Conditions {
+  Conditions {
+    under_keel: tide.minus(squat).plus(stretch.depth_cm - ship.draft_cm),
+    overhead: stretch.bridge_height_cm.map(height => whole(height - ship.air_draft_cm).minus(tide)),
+    current,
+  }
+}
+
+spec fn whole(number: Int) -> Fraction { Fraction { numerator: number, denominator: 1 } }
+
+spec fn tide_at(table: TideTable, now: Fraction) -> Fraction? {
+  points = table.readings.map(reading => Point { x: reading.time.seconds, y: reading.height_cm })
+  read_off(points, table.max_gap_minutes * 60, now)
+}
+
+spec fn current_at(table: CurrentTable, now: Fraction) -> Fraction? {
+  points = table.readings.map(reading => Point { x: reading.time.seconds, y: reading.knots.units })
+  read_off(points, table.max_gap_minutes * 60, now)
+}
+
+spec fn squat_at(table: SquatTable, water_speed: Fraction) -> Fraction? {
+  rows = table.map(row => Point { x: row.knots.units, y: row.squat_cm })
+  points = if table.any(row => row.knots == 0) { rows } else { [Point { x: 0, y: 0 }] + rows }
+  read_off(points, Int.max_value(), water_speed)
+}
+
+pub spec fn keeps_limits(real: Conditions, inputs: Inputs, stretch: Stretch) -> Bool {
+  margins = stretch.margins else inputs.channel.margins
+  share = Fraction {
+    numerator: inputs.ship.draft_cm * margins.under_keel_percent.units,
+    denominator: 10_000,
+  }
+
+  step = inputs.plan.stretches.get(stretch.name) else return false
+
+  real.under_keel.is_at_least(margins.under_keel_cm)
+    and real.under_keel.minus(share).is_at_least(0)
+    and (if real.overhead is some(overhead) { overhead.is_at_least(margins.overhead_cm) })
+    and (if stretch.max_current_knots is some(limit) { real.current.abs().is_at_most(limit.units) })
+    and every rule in stretch.tug_rules {
+      step.tugs >= rule.tugs
+        or (rule.length_over_m is some(length) and inputs.ship.length_m <= length)
+        or (rule.draft_over_cm is some(draft) and inputs.ship.draft_cm <= draft)
+        or (rule.current_over_knots is some(knots) and real.current.abs().is_at_most(knots.units))
+    }
+}
+
+pub spec fn is_no_worse(real: Conditions, measured: Measurements) -> Bool {
+  real.under_keel.is_at_least(measured.under_keel.actual_cm)
+    and real.current.abs().is_at_most(measured.current.units)
+    and if real.overhead is some(room) {
+      measured.overhead is some(overhead) and room.is_at_least(overhead.actual_cm)
+    }
+}

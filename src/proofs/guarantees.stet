@@ -1,0 +1,220 @@
+// Lemmas that join the claims on each module into the guarantees.
+part of guarantees
+
+proof fn is_within_occupancy(inputs: Inputs, leg: Leg, departure: Int, situation: Situation) {
+  require arises(situation, inputs, departure)
+  require motion.is_occupancy(
+    leg.occupancy,
+    inputs.runs(),
+    situation.leg,
+    inputs.ship.length_m.units,
+  )
+  claim situation.now.is_within(departure + leg.occupancy.enters, departure + leg.occupancy.leaves)
+  claim leg.occupancy.slowest.units <= situation.speed <= leg.occupancy.fastest.units
+
+  runs = inputs.runs()
+  elapsed = situation.now.plus(-departure)
+  stern_out = motion.start_of(runs, situation.leg + 1) + inputs.ship.length_m.units
+  at_least_follows(
+    elapsed,
+    time_to(runs, motion.start_of(runs, situation.leg)),
+    leg.occupancy.enters,
+  )
+  at_most_follows(elapsed, time_to(runs, stern_out), leg.occupancy.leaves)
+}
+
+proof fn at_least_follows(a: Fraction, b: Fraction, level: Int) {
+  require a.minus(b).is_at_least(0), b.is_at_least(level)
+  claim a.is_at_least(level)
+}
+
+proof fn at_most_follows(a: Fraction, b: Fraction, level: Int) {
+  require a.minus(b).is_at_most(0), b.is_at_most(level)
+  claim a.is_at_most(level)
+}
+
+proof fn least_difference(a: Fraction, b: Fraction, least_a: Int, most_b: Int) {
+  require a.is_at_least(least_a), b.is_at_most(most_b)
+  claim a.minus(b).is_at_least(least_a - most_b)
+}
+
+proof fn reads_the_tide(table: TideTable, curve: Curve, now: Fraction) {
+  require table.matches(curve)
+  claim tide_at(table, now) == read_off(curve.points, curve.max_gap, now)
+
+  prove curve.points
+    == table.readings.map(reading => Point { x: reading.time.seconds, y: reading.height_cm })
+}
+
+proof fn reads_the_current(table: CurrentTable, curve: Curve, now: Fraction) {
+  require table.matches(curve)
+  claim current_at(table, now) == read_off(curve.points, curve.max_gap, now)
+
+  prove curve.points
+    == table.readings.map(reading => Point { x: reading.time.seconds, y: reading.knots.units })
+}
+
+proof fn reads_the_squat(table: SquatTable, curve: Curve, speed: Fraction) {
+  require squat_matches(table, curve)
+  claim squat_at(table, speed) == read_off(curve.points, curve.max_gap, speed)
+
+  rows = table.map(row => Point { x: row.knots.units, y: row.squat_cm })
+  prove curve.points
+    == if table.any(row => row.knots == 0) { rows } else { [Point { x: 0, y: 0 }] + rows }
+}
+
+proof fn distance_is_within(current: Fraction, ground: Int, low: Int, high: Int, most: Int) {
+  require current.is_within(low, high), ground - most <= low, high <= ground + most
+  claim current.plus(-ground).abs().is_within(0, most)
+}
+
+proof fn water_speed_is_bounded(
+  passage: Passage,
+  leg: Leg,
+  from: Int,
+  to: Int,
+  most: Int,
+  speed: Int,
+  current: Fraction,
+) {
+  spec sign = if passage.direction is :inbound { 1 } else { -1 }
+
+  require 0 <= most <= Int.max_value() / 2,
+    safety.water_speed_is_within(most, passage, leg, from, to)
+  require exact.bounds(leg.current, from, to, current)
+  require leg.occupancy.slowest.units <= speed <= leg.occupancy.fastest.units
+
+  claim current.plus(-sign * speed).abs().is_within(0, most)
+
+  slow = sign * leg.occupancy.slowest.units
+  fast = sign * leg.occupancy.fastest.units
+  distance_is_within(current, sign * speed, max(slow, fast) - most, min(slow, fast) + most, most)
+}
+
+// The squat table reaches the ship's speed through the water, and gives no more than the figure.
+proof fn squat_is_bounded(
+  passage: Passage,
+  leg: Leg,
+  departure: Seconds,
+  measured: Measurements,
+  speed: Int,
+  current: Fraction,
+) {
+  spec from = departure + leg.occupancy.enters
+  spec to = departure + leg.occupancy.leaves
+  spec toward_berth = if passage.direction is :inbound { speed } else { -speed }
+  spec water_speed = current.plus(-toward_berth).abs()
+
+  require safety.has_data(passage, leg, departure),
+    figures.are_true(measured, passage, leg, departure)
+  require exact.bounds(leg.current, from, to, current)
+  require leg.occupancy.slowest.units <= speed <= leg.occupancy.fastest.units
+
+  claim read_off(leg.squat.points, leg.squat.max_gap, water_speed) is some(squat)
+    and squat.is_at_most(measured.squat_cm)
+
+  most = measured.water_speed.units
+  prove safety.water_speed_is_within(most, passage, leg, from, to)
+  water_speed_is_bounded(passage, leg, from, to, most, speed, current)
+  prove leg.squat.covers(0, most)
+  exact.holds_between(leg.squat, 0, most, water_speed)
+}
+
+proof fn figures_bound_conditions(
+  inputs: Inputs,
+  passage: Passage,
+  departure: Seconds,
+  situation: Situation,
+  measured: Measurements,
+) {
+  spec leg = passage.legs[situation.leg]
+
+  require arises(situation, inputs, departure), inputs.describe(passage)
+  require safety.has_data(passage, leg, departure),
+    figures.are_true(measured, passage, leg, departure)
+
+  claim conditions(situation, inputs) is some(real) and is_no_worse(real, measured)
+
+  from = departure + leg.occupancy.enters
+  to = departure + leg.occupancy.leaves
+  now = situation.now
+  is_within_occupancy(inputs, leg, departure, situation)
+  exact.holds_between(leg.tide, from, to, now)
+  exact.holds_between(leg.current, from, to, now)
+
+  if inputs.forecast.tides.get(leg.stretch.tide) is some(tides)
+      and inputs.forecast.currents.get(leg.stretch.current) is some(currents)
+      and inputs.ship.squat.get(leg.stretch.squat) is some(squats) {
+    reads_the_tide(tides, leg.tide, now)
+    reads_the_current(currents, leg.current, now)
+    if tide_at(tides, now) is some(tide) and current_at(currents, now) is some(current) {
+      toward_berth = if inputs.plan.direction is :inbound {
+        situation.speed
+      } else {
+        -situation.speed
+      }
+
+      water_speed = current.plus(-toward_berth).abs()
+      squat_is_bounded(passage, leg, departure, measured, situation.speed, current)
+      reads_the_squat(squats, leg.squat, water_speed)
+      if squat_at(squats, water_speed) is some(squat) {
+        clearances_are_bounded(passage, leg, departure, measured, tide, current, squat)
+      }
+    }
+  }
+}
+
+proof fn clearances_are_bounded(
+  passage: Passage,
+  leg: Leg,
+  departure: Seconds,
+  measured: Measurements,
+  tide: Fraction,
+  current: Fraction,
+  squat: Fraction,
+) {
+  spec from = departure + leg.occupancy.enters
+  spec to = departure + leg.occupancy.leaves
+
+  require figures.are_true(measured, passage, leg, departure), squat.is_at_most(measured.squat_cm)
+  require exact.bounds(leg.tide, from, to, tide), exact.bounds(leg.current, from, to, current)
+
+  claim is_no_worse(conditions_from(tide, current, squat, leg.stretch, passage.ship), measured)
+
+  prove safety.current_is_within(measured.current.units, leg, from, to)
+  least_difference(tide, squat, measured.lowest_tide_cm, measured.squat_cm)
+  if measured.overhead is some(overhead) {
+    prove safety.mast_clears(overhead.actual_cm, passage, leg, from, to)
+  }
+}
+
+proof fn limits_are_kept(
+  inputs: Inputs,
+  passage: Passage,
+  leg: Leg,
+  departure: Seconds,
+  measured: Measurements,
+  real: Conditions,
+) {
+  require inputs.supply(leg), identical(passage.ship, inputs.ship), is_no_worse(real, measured)
+  require safety.is_safe(passage, leg, departure),
+    figures.are_true(measured, passage, leg, departure)
+  claim keeps_limits(real, inputs, leg.stretch)
+
+  margin = safety.keel_margin(passage, leg)
+  share = Fraction {
+    numerator: inputs.ship.draft_cm * leg.margins.under_keel_percent.units,
+    denominator: 10_000,
+  }
+
+  prove margin <= measured.under_keel.actual_cm
+  least_difference(real.under_keel, share, margin, margin)
+}
+
+proof fn time_moves_on(runs: [Run], from: Int, to: Int) {
+  require runs.size > 0, from <= to
+  claim motion.ticks_to(runs, from) <= motion.ticks_to(runs, to)
+  decreases to - from
+
+  if from < to { time_moves_on(runs, from, to - 1) }
+}
