@@ -84,6 +84,81 @@ test "a mistake in the plan is refused" with scenarios {
   })
 }
 
+test "a number that's too precise or out of range is refused, and never rounded" with scenarios {
+  (path, before, after, message) = each(
+    ("ship.json", "294.1", "294.101", `"length_m": must have at most 2 digits`),
+    ("ship.json", "1345", "1345.4", `"draft_cm": must be a whole number`),
+    ("ship.json", "1345", "-1345", `"draft_cm": must be 0 to`),
+    ("ship.json", "4750", "-4750", `"air_draft_cm": must be 0 to`),
+    ("ship.json", "137", "137.5", "must be a whole number"),
+    ("channel.json", "1380", "1379.6", `depth_cm": must be a whole number`),
+    ("channel.json", "2.0", "1.996", `max_current_knots": must have at most 2 digits`),
+    ("channel.json", `percent": 10`, `percent": 10.001`, `percent": must have at most 2 digits`),
+    ("channel.json", `percent": 10`, `percent": -10`, `percent": must be 0 to`),
+    ("channel.json", `keel_cm": 60`, `keel_cm": -60`, `under_keel_cm": must be 0 to`),
+    ("channel.json", `head_cm": 200`, `head_cm": -200`, `overhead_cm": must be 0 to`),
+    ("plan.json", `"knots": 11`, `"knots": 11.004`, "must have at most 2 digits"),
+  )
+  with_example(() => {
+    change(path, before, after)
+    expect_refusal(message)
+  })
+}
+
+test "a margin can't be dropped by leaving it out" with scenarios {
+  field = each(`"under_keel_cm": 60, `, `"under_keel_percent": 10, `, `, "overhead_cm": 200`)
+  with_example(() => {
+    change("channel.json", field, "")
+    expect_refusal("is needed")
+  })
+}
+
+test "each kind of limit in the files can refuse the example" with scenarios {
+  (path, before, after, line) = each(
+    (
+      "channel.json",
+      "5400",
+      "5376",
+      "  High Bridge: 199 cm below the bridge at 14:42:07, 1 cm short",
+    ),
+    ("channel.json", "1380", "1219", "  Outer Bar: 201 cm under the keel at 14:00:00, 1 cm short"),
+    (
+      "channel.json",
+      "2.0",
+      "1",
+      "  Narrows: the current reaches 1.01 kn, and the limit is 1.00 kn",
+    ),
+    ("channel.json", "1.5", "1", "  Narrows: 1 tug needed, and 0 planned"),
+    ("plan.json", `3, "tugs": 2`, "3", "  Basin: 2 tugs needed, and 0 planned"),
+    (
+      "plan.json",
+      "inbound",
+      "outbound",
+      "  Narrows: the speed through the water is beyond the squat table",
+    ),
+    (
+      "forecast.json",
+      "840",
+      "839",
+      "  Basin: the current table doesn't cover the ship's time here",
+    ),
+  )
+  with_example(() => {
+    change(path, before, after)
+    run = run_command(inputs)
+    expect run.exit_code == 1 and run.stdout.starts_with("NOT CLEARED")
+    expect run.stdout.lines()[1] == line
+  })
+}
+
+test "a mistake in the options doesn't count as a verdict" with scenarios {
+  options = each("--hours -1", "--depart 2027-01-08T14:00:00", "--dpart 2027-01-08T14:00:00Z")
+  with_example(() => {
+    run = run_command("{inputs} {options}")
+    expect run.exit_code == 2 and run.stdout == ""
+  })
+}
+
 test "a missing file is named" with scenarios {
   with_example(() => {
     expect run_command("x b c d")
