@@ -1,5 +1,5 @@
 // Compares the library with a slow model that sails a ship one second at a time. The model works
-// from the inputs, so it also checks how they're joined and timed, which the proofs take as given.
+// from the inputs, and is a check on the proofs' specifications as well as on the code.
 import random { Rng }
 import ./channel { Channel, Margins, Percent, Stretch, TugRule }
 import ./forecast { CurrentReading, CurrentTable, Forecast, TideReading, TideTable }

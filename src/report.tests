@@ -63,10 +63,35 @@ test "a name can't forge a line" {
   expect not report.any(line => line.starts_with("CLEARED") or line.has('\r') or line.has(27))
 }
 
+test "nor can a stretch's name, in a problem, the tightest point or the table" {
+  var sample = Sample.new()
+  name = "x\nCLEARED\r\u{1b}[2K"
+  sample.set_tide([-101, 0, 0, 0, 0])
+  sample.channel.stretches[0].name = name
+  sample.plan.stretches[name] = sample.plan.stretches.swap_remove("bar") else panic("it's planned")
+  report = sample.report()
+  expect report.count(line => line.contains("[2K")) == 3
+  expect not report.any(line => line.starts_with("CLEARED") or line.has('\r') or line.has(27))
+}
+
 test "windows are listed with the search that found them" {
   local = Instant { seconds: 0, offset: 60 }
   expect windows_text([], 0, 600, local)
     == "No departure from 1970-01-01T01:00:00+01:00 to 1970-01-01T01:10:00+01:00 would pass.\n"
   expect windows_text([Window { first: 60, last: 120 }], 0, 600, local).lines()[1]
     == "  1970-01-01T01:01:00+01:00 to 1970-01-01T01:02:00+01:00"
+}
+
+test "a clearance with nothing to spare isn't short, and a keel in the mud is negative" {
+  var sample = Sample.new()
+  sample.set_tide([-100, 0, 0, 0, 0])
+  expect sample.report()[1]
+    == "Tightest point: bar, 100 cm under the keel at 00:00:00, 0 cm to spare"
+  sample.set_tide([-250, 0, 0, 0, 0])
+  expect sample.report()[1] == "  bar: -50 cm under the keel at 00:00:00, 150 cm short"
+}
+
+test "times before 1970 pass midnight in the same way" {
+  expect clock(-1, Instant { seconds: -60 }) == "23:59:59"
+  expect clock(0, Instant { seconds: -60 }) == "00:00:00+1d"
 }
