@@ -77,6 +77,7 @@ pub proof fn every_position_arises(inputs: Inputs, departure: Seconds, leg: Int,
 
   claim arises(Situation { now, leg, speed: motion.speed_at(runs, bow) }, inputs, departure)
 
+  // The bow gets here after it enters the stretch, and before the stern leaves.
   time_moves_on(runs, bow_in, bow)
   time_moves_on(runs, bow, stern_out)
 }

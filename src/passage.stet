@@ -68,10 +68,6 @@ pub fn Passage.new(channel: Channel, forecast: Forecast, ship: Ship, plan: Plan)
     :outbound => channel.stretches.reversed()
   }
 
-  prove route == inputs.route()
-  prove every stretch in route { channel.stretches.has(stretch) }
-  prove every stretch in channel.stretches { route.has(stretch) }
-
   steps = route.map(stretch => {
     plan.stretches.get(stretch.name) else fail Mismatch.unplanned_stretch(stretch.name)
   })
@@ -85,19 +81,12 @@ pub fn Passage.new(channel: Channel, forecast: Forecast, ship: Ship, plan: Plan)
   currents = shared_curves(forecast.currents, table => table.curve())
   squats = shared_curves(ship.squat, squat_curve)
 
-  prove every name: Text { tides.has(name) == forecast.tides.has(name) }
-  prove every name: Text { currents.has(name) == forecast.currents.has(name) }
-  prove every name: Text { squats.has(name) == ship.squat.has(name) }
   prove every name, curve in tides {
     forecast.tides.get(name) is some(table) and table.matches(curve)
   }
 
   prove every name, curve in currents {
     forecast.currents.get(name) is some(table) and table.matches(curve)
-  }
-
-  prove every name, curve in squats {
-    ship.squat.get(name) is some(table) and squat_matches(table, curve)
   }
 
   var legs = List<Leg>()

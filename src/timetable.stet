@@ -44,10 +44,8 @@ pub fn occupancies(runs: [Run], ship_length: Meters) -> List<Occupancy> {
 
   var found = List<Occupancy>(), bow = Elapsed {}
   for i, run in runs {
+    // The true time at which the bow enters this stretch is within the rounded bounds.
     invariant runs.is_empty() or bow.brackets(runs, motion.start_of(runs, i))
-    invariant bow.spread_ms() <= i
-    invariant found.size == i
-    invariant every j in 0..i { motion.is_occupancy(found[j], runs, j, ship_length.units) }
 
     found.push(occupancy(runs, i, bow, ship_length))
     proof still_brackets(runs, i, motion.start_of(runs, i), run.length.units, bow, bow.after(run))

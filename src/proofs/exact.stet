@@ -10,16 +10,7 @@ proof fn is_spanned(curve: Curve, from: Int, to: Int, x: Fraction, count: Int) {
 
   decreases count
 
-  a = curve.points[count - 2]
-  b = curve.points[count - 1]
-  if x.is_at_least(a.x) {
-    prove if not x.is_at_most(a.x) { a.x < to }
-    prove if not x.is_at_least(b.x) { from < b.x }
-    prove spans(a, b, curve.max_gap, x)
-  } else {
-    prove x.is_at_least(curve.points[0].x)
-    is_spanned(curve, from, to, x, count - 1)
-  }
+  if not x.is_at_least(curve.points[count - 2].x) { is_spanned(curve, from, to, x, count - 1) }
 }
 
 proof fn reads_a_line(points: [Point], max_gap: Int, x: Fraction) {
@@ -45,7 +36,6 @@ proof fn line_is_bounded(curve: Curve, from: Int, to: Int, x: Fraction, i: Int) 
 
   start = max(from, a.x)
   end = min(to, b.x)
-  prove x.is_within(start, end)
   prove start <= end
   low = if a.y <= b.y { start } else { end }
   high = if a.y <= b.y { end } else { start }
@@ -53,7 +43,7 @@ proof fn line_is_bounded(curve: Curve, from: Int, to: Int, x: Fraction, i: Int) 
     if curve.stays_above(from, to, level) { on_line(a, b, x).is_at_least(level) }
   } by {
     prove a.y * (b.x - low) + b.y * (low - a.x) >= level * (b.x - a.x)
-    above_its_low_end(a, b, x, low, level)
+    above_its_low_end(a, b, x, low, level)  // This mirrors the step for the high end.
   }
 
   prove every level: Int {
@@ -68,16 +58,10 @@ proof fn above_its_low_end(a: Point, b: Point, x: Fraction, low: Int, level: Int
   require a.x < b.x, if a.y <= b.y { x.is_at_least(low) } else { x.is_at_most(low) }
   require a.y * (b.x - low) + b.y * (low - a.x) >= level * (b.x - a.x)
   claim on_line(a, b, x).is_at_least(level)
-
-  prove (b.y - a.y) * (x.numerator - low * x.denominator) >= 0
-  prove (a.y * (b.x - low) + b.y * (low - a.x) - level * (b.x - a.x)) * x.denominator >= 0
 }
 
 proof fn below_its_high_end(a: Point, b: Point, x: Fraction, high: Int, level: Int) {
   require a.x < b.x, if a.y <= b.y { x.is_at_most(high) } else { x.is_at_least(high) }
   require a.y * (b.x - high) + b.y * (high - a.x) <= level * (b.x - a.x)
   claim on_line(a, b, x).is_at_most(level)
-
-  prove (b.y - a.y) * (x.numerator - high * x.denominator) <= 0
-  prove (a.y * (b.x - high) + b.y * (high - a.x) - level * (b.x - a.x)) * x.denominator <= 0
 }

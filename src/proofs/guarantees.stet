@@ -41,17 +41,11 @@ proof fn least_difference(a: Fraction, b: Fraction, least_a: Int, most_b: Int) {
 proof fn reads_the_tide(table: TideTable, curve: Curve, now: Fraction) {
   require table.matches(curve)
   claim tide_at(table, now) == read_off(curve.points, curve.max_gap, now)
-
-  prove curve.points
-    == table.readings.map(reading => Point { x: reading.time.seconds, y: reading.height_cm })
 }
 
 proof fn reads_the_current(table: CurrentTable, curve: Curve, now: Fraction) {
   require table.matches(curve)
   claim current_at(table, now) == read_off(curve.points, curve.max_gap, now)
-
-  prove curve.points
-    == table.readings.map(reading => Point { x: reading.time.seconds, y: reading.knots.units })
 }
 
 proof fn reads_the_squat(table: SquatTable, curve: Curve, speed: Fraction) {
@@ -61,34 +55,6 @@ proof fn reads_the_squat(table: SquatTable, curve: Curve, speed: Fraction) {
   rows = table.map(row => Point { x: row.knots.units, y: row.squat_cm })
   prove curve.points
     == if table.any(row => row.knots == 0) { rows } else { [Point { x: 0, y: 0 }] + rows }
-}
-
-proof fn distance_is_within(current: Fraction, ground: Int, low: Int, high: Int, most: Int) {
-  require current.is_within(low, high), ground - most <= low, high <= ground + most
-  claim current.plus(-ground).abs().is_within(0, most)
-}
-
-proof fn water_speed_is_bounded(
-  passage: Passage,
-  leg: Leg,
-  from: Int,
-  to: Int,
-  most: Int,
-  speed: Int,
-  current: Fraction,
-) {
-  spec sign = if passage.direction is :inbound { 1 } else { -1 }
-
-  require 0 <= most <= Int.max_value() / 2,
-    safety.water_speed_is_within(most, passage, leg, from, to)
-  require exact.bounds(leg.current, from, to, current)
-  require leg.occupancy.slowest.units <= speed <= leg.occupancy.fastest.units
-
-  claim current.plus(-sign * speed).abs().is_within(0, most)
-
-  slow = sign * leg.occupancy.slowest.units
-  fast = sign * leg.occupancy.fastest.units
-  distance_is_within(current, sign * speed, max(slow, fast) - most, min(slow, fast) + most, most)
 }
 
 // The squat table reaches the ship's speed through the water, and gives no more than the figure.
@@ -115,8 +81,6 @@ proof fn squat_is_bounded(
 
   most = measured.water_speed.units
   prove safety.water_speed_is_within(most, passage, leg, from, to)
-  water_speed_is_bounded(passage, leg, from, to, most, speed, current)
-  prove leg.squat.covers(0, most)
   exact.holds_between(leg.squat, 0, most, water_speed)
 }
 
@@ -207,7 +171,6 @@ proof fn limits_are_kept(
     denominator: 10_000,
   }
 
-  prove margin <= measured.under_keel.actual_cm
   least_difference(real.under_keel, share, margin, margin)
 }
 

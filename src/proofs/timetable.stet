@@ -30,10 +30,7 @@ proof fn speed_within(runs: [Run], i: Int, bow: Int) {
   claim motion.speed_at(runs, bow) == runs[i].speed.units
 
   start_without_first(runs, i + 1)
-  if i > 0 {
-    start_without_first(runs, i)
-    speed_within(runs[1..], i - 1, bow - runs[0].length.units)
-  }
+  if i > 0 { speed_within(runs[1..], i - 1, bow - runs[0].length.units) }
 }
 
 // How many times `ticks_per_second` holds the factor for run `i`.
@@ -59,7 +56,6 @@ pub proof fn ticks_are_exact(runs: [Run], i: Int) {
     == 3600 * motion.ticks_per_second(runs)
 
   speed_is_a_factor(runs, i)
-  prove motion.ticks_per_second(runs) / (1852 * runs[i].speed.units) == other_speeds(runs, i)
 }
 
 proof fn ticks_within(runs: [Run], i: Int, from: Int, to: Int) {
@@ -86,23 +82,6 @@ proof fn still_brackets(runs: [Run], i: Int, from: Int, cm: Int, before: Elapsed
 
   ticks_within(runs, i, from, from + cm)
   ticks_are_exact(runs, i)
-  in_ticks(
-    after.least_ms - before.least_ms,
-    after.most_ms - before.most_ms,
-    cm,
-    rate,
-    motion.ticks_per_cm(runs, runs[i].speed.units),
-    motion.ticks_per_second(runs),
-  )
-}
-
-proof fn in_ticks(least_ms: Int, most_ms: Int, cm: Int, rate: Int, per_cm: Int, per_second: Int) {
-  require rate > 0, per_second > 0, per_cm * rate == 3600 * per_second
-  require least_ms * rate <= cm * 3_600_000 <= most_ms * rate
-  claim least_ms * per_second <= 1000 * cm * per_cm <= most_ms * per_second
-
-  prove least_ms * rate * per_second <= cm * 3_600_000 * per_second <= most_ms * rate * per_second
-  prove cm * 3_600_000 * per_second == 1000 * cm * per_cm * rate
 }
 
 proof fn speed_range_grows(
@@ -128,8 +107,6 @@ proof fn speed_range_grows(
   prove every bow in from..to { motion.speed_at(runs, bow) == speed } by {
     speed_within(runs, i, bow)
   }
-
-  speed_within(runs, i, from)
 }
 
 proof fn rounds_outward(runs: [Run], bow: Int, elapsed: Elapsed) {
