@@ -82,6 +82,27 @@ test "windows are listed with the search that found them" {
     == "  1970-01-01T01:01:00+01:00 to 1970-01-01T01:02:00+01:00"
 }
 
+test "every window is listed, even one of a single minute" {
+  windows = [Window { first: 0, last: 60 }, Window { first: 300, last: 300 }]
+  expect windows_text(windows, 0, 600, Instant { seconds: 0 }).trim_end() == """
+    Of the departures from 1970-01-01T00:00:00Z to 1970-01-01T00:10:00Z, these would pass:
+      1970-01-01T00:00:00Z to 1970-01-01T00:01:00Z
+      1970-01-01T00:05:00Z to 1970-01-01T00:05:00Z
+    """
+}
+
+test "an outbound passage says so, and lists its stretches as they're sailed" {
+  var sample = Sample.new()
+  sample.plan.direction = :outbound
+  report = sample.report()
+  expect report[0] == "CLEARED: Petrel, outbound, departing 1970-01-01T00:00:00Z"
+  expect report[1] == "Tightest point: bar, 200 cm under the keel at 00:12:00, 100 cm to spare"
+  expect report[5..].map(row => row.words().list().join(" ")) == [
+    "reach 00:00:00 00:12:36 0 10.00 100 300/100 500/200 0.00/- 1/0",
+    "bar 00:12:00 00:18:36 0 10.00 100 200/100 - 0.00/- 0/0",
+  ]
+}
+
 test "a clearance with nothing to spare isn't short, and a keel in the mud is negative" {
   var sample = Sample.new()
   sample.set_tide([-100, 0, 0, 0, 0])
