@@ -26,7 +26,7 @@ spec fn has_gap(a: Point, b: Point, from: Int, to: Int, max_gap: Int) -> Bool {
 }
 
 // The exact height at `x` of the line from `a` to `b`, times the distance between them.
-spec fn scaled_height(a: Point, b: Point, x: Int) -> Int { a.y * (b.x - x) + b.y * (x - a.x) }
+pub spec fn scaled_height(a: Point, b: Point, x: Int) -> Int { a.y * (b.x - x) + b.y * (x - a.x) }
 
 // Whether the exact, unrounded curve stays at or above `level` from `from` to `to`.
 pub spec fn Curve.stays_above(self, from: Int, to: Int, level: Int) -> Bool {

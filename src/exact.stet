@@ -1,7 +1,7 @@
 // Reads a table at any position, whole or not, with no rounding. Only claims use this.
 part proofs/exact
 
-import ./curve { Curve, Point }
+import ./curve { Curve, Point, scaled_height }
 
 pub spec data Fraction { numerator: Int, denominator: Int } where denominator > 0
 

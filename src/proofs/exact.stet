@@ -25,7 +25,6 @@ proof fn reads_a_line(points: [Point], max_gap: Int, x: Fraction) {
   }
 }
 
-// A line is lowest at one end of a range, and highest at the other.
 proof fn line_is_bounded(curve: Curve, from: Int, to: Int, x: Fraction, i: Int) {
   spec a = curve.points[i - 1]
   spec b = curve.points[i]
@@ -36,32 +35,57 @@ proof fn line_is_bounded(curve: Curve, from: Int, to: Int, x: Fraction, i: Int) 
 
   start = max(from, a.x)
   end = min(to, b.x)
+
+  // `x` lies between two whole positions where the curve's bounds are known.
+  prove x.is_within(start, end)
   prove start <= end
-  low = if a.y <= b.y { start } else { end }
-  high = if a.y <= b.y { end } else { start }
   prove every level: Int {
     if curve.stays_above(from, to, level) { on_line(a, b, x).is_at_least(level) }
   } by {
-    prove a.y * (b.x - low) + b.y * (low - a.x) >= level * (b.x - a.x)
-    above_its_low_end(a, b, x, low, level)  // This mirrors the step for the high end.
+    // A line is lowest at one end of a range.
+    low = if a.y <= b.y { start } else { end }
+    is_above_at(curve, from, to, level, i, low)
+    above_its_low_end(a, b, x, low, level)
   }
 
   prove every level: Int {
     if curve.stays_below(from, to, level) { on_line(a, b, x).is_at_most(level) }
   } by {
-    prove a.y * (b.x - high) + b.y * (high - a.x) <= level * (b.x - a.x)
+    // And it's highest at the other.
+    high = if a.y <= b.y { end } else { start }
+    is_below_at(curve, from, to, level, i, high)
     below_its_high_end(a, b, x, high, level)
   }
 }
 
+proof fn is_above_at(curve: Curve, from: Int, to: Int, level: Int, i: Int, x: Int) {
+  spec a = curve.points[i - 1]
+  spec b = curve.points[i]
+
+  require 1 <= i < curve.points.size, from <= x <= to, a.x <= x <= b.x
+  require curve.stays_above(from, to, level)
+
+  claim scaled_height(a, b, x) >= level * (b.x - a.x)
+}
+
+proof fn is_below_at(curve: Curve, from: Int, to: Int, level: Int, i: Int, x: Int) {
+  spec a = curve.points[i - 1]
+  spec b = curve.points[i]
+
+  require 1 <= i < curve.points.size, from <= x <= to, a.x <= x <= b.x
+  require curve.stays_below(from, to, level)
+
+  claim scaled_height(a, b, x) <= level * (b.x - a.x)
+}
+
 proof fn above_its_low_end(a: Point, b: Point, x: Fraction, low: Int, level: Int) {
   require a.x < b.x, if a.y <= b.y { x.is_at_least(low) } else { x.is_at_most(low) }
-  require a.y * (b.x - low) + b.y * (low - a.x) >= level * (b.x - a.x)
+  require scaled_height(a, b, low) >= level * (b.x - a.x)
   claim on_line(a, b, x).is_at_least(level)
 }
 
 proof fn below_its_high_end(a: Point, b: Point, x: Fraction, high: Int, level: Int) {
   require a.x < b.x, if a.y <= b.y { x.is_at_most(high) } else { x.is_at_least(high) }
-  require a.y * (b.x - high) + b.y * (high - a.x) <= level * (b.x - a.x)
+  require scaled_height(a, b, high) <= level * (b.x - a.x)
   claim on_line(a, b, x).is_at_most(level)
 }
