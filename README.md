@@ -70,26 +70,50 @@ pub fn assess(channel: Channel, tables: Forecast, ship: Ship, plan: Plan) -> (Ju
 
 ## What's proved, and what's only tested
 
-The proofs start from a `Passage`, which holds each stretch's tables and the ship's times and speeds
-there. [src/safety.stet](src/safety.stet) says what safe means. Whenever the library answers:
+The proofs run from the four inputs, once they've been read, to what `judge` and `departure_windows`
+return. They take the world to be as [NOTES.md](NOTES.md) describes it: tables run straight between
+readings, and the ship keeps its planned speeds. They cover calls that return, on a passage that
+`Passage.new` built.
 
-- A passage is cleared if, and only if, in every stretch and at every second of those times, the
-  tables cover it, the keel and mast have the port's margins, the current is within its limit and
-  there are enough tugs. The keel is judged with the ship's greatest squat in that stretch.
-- That holds for the exact values between readings, so rounding a tide, a current, a squat or a
-  percentage never favors the ship.
-- Whatever the margins, a cleared ship's keel is never below the bottom, nor its mast above a bridge,
-  and its times never run past either end of a tide table.
+**Proved of the real hull and the supplied tables, with no rounding**
+([src/guarantees.stet](src/guarantees.stet)). At every instant from when the bow enters a stretch
+until the stern leaves it, and at every speed that the ship makes in that time:
+
+- If the passage is cleared, the tide, current and squat tables all cover that instant and speed, the
+  keel and mast have the port's margins, the current is within its limit and there are enough tugs.
+- Cleared or not, the ship has at least the keel and bridge clearances that are given for that
+  stretch, and meets no more than the current that's given.
+
+**Proved of each step,** which also shows that nothing is refused without cause:
+
+- The inputs are accepted just when their names agree. Each stretch then gets its own tables,
+  margins and tugs, in sailing order ([src/inputs.stet](src/inputs.stet)).
+- A stretch's times run from bow in to stern out. Rounding widens each end by less than a second,
+  plus a millisecond for each stretch and one more. Its least and greatest speeds are the true ones
+  ([src/motion.stet](src/motion.stet)).
+- A passage is cleared if, and only if, the tables cover those times and the ship keeps every limit
+  throughout them ([src/safety.stet](src/safety.stet)). The keel is judged with the stretch's
+  greatest squat in whole centimeters, at its greatest water speed in hundredths of a knot.
+- The verdict is "a limit is broken" just when a stretch that has all of its data breaks one, and
+  the limits found broken there are the right ones. Any other refusal is "data is missing", and a
+  table that's said to fall short does.
+- A stretch's tide, water speed, squat, current, bridge clearance and tugs needed are the worst in
+  those times, rounded toward caution and no further. Its keel clearance is made of that tide and
+  that squat. The time given for a clearance is one at which the tide is that bad, to the centimeter
+  ([src/figures.stet](src/figures.stet)).
+- The tightest point is the clearance with the least to spare in the stretches that have data. Ties
+  go to the stretch sailed first, and then to the keel.
 - The windows hold just those whole minutes of the search that would be cleared.
-- The tightest point is a measured clearance, and no other has less to spare.
 
-Only tested:
+**Only tested:**
 
-- Building the `Passage`: reading the files, matching tables and margins to stretches, and working
-  out the ship's times and speeds in each, rounded outward.
-- The figures and times that are reported, which reason a refusal gives, and the exit code.
+- Reading the files and the options, and choosing the span that the command searches.
+- Putting the results into words, including times of day, and the exit code.
+- Which name a refused set of inputs is blamed on, and which time is given for a clearance when the
+  tide is equally bad at several.
+- That the code doesn't panic. It's tried on the largest and smallest inputs.
 
-Tests compare verdicts, tightest margins and windows with a model that sails random harbors a second
-at a time. Searching a year of six-minute readings over 50 stretches takes about four seconds.
-Numbers' ranges and the order of tables are checked as they're read. That the code never panics
-isn't proved.
+**Checked at run time:** numbers' ranges and the order of tables, as the inputs are read or built.
+
+Tests also compare verdicts, tightest margins and windows with a model that sails random harbors a
+second at a time. Searching a year of six-minute readings over 50 stretches takes about four seconds.
