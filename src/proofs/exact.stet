@@ -38,7 +38,7 @@ proof fn line_is_bounded(curve: Curve, from: Int, to: Int, x: Fraction, i: Int) 
 
   // `x` lies between two whole positions where the curve's bounds are known.
   prove x.is_within(start, end)
-  prove start <= end
+  prove start <= end  // So both ends are in the range.
   prove every level: Int {
     if curve.stays_above(from, to, level) { on_line(a, b, x).is_at_least(level) }
   } by {
@@ -53,7 +53,7 @@ proof fn line_is_bounded(curve: Curve, from: Int, to: Int, x: Fraction, i: Int) 
   } by {
     // And it's highest at the other.
     high = if a.y <= b.y { end } else { start }
-    is_below_at(curve, from, to, level, i, high)
+    is_below_at(curve, from, to, level, i, high)  // This mirrors the step for the low end.
     below_its_high_end(a, b, x, high, level)
   }
 }
