@@ -9,7 +9,7 @@ the departure times that would pass. It's a library, with a small command that d
 
 Build it with `stet release`, and then:
 
-    out/main example/channel.json example/forecast.json example/ship.json example/plan.json
+    out/passage example/channel.json example/forecast.json example/ship.json example/plan.json
 
 ```
 CLEARED: Northern Star, inbound, departing 2027-01-08T14:00:00+01:00
@@ -49,24 +49,23 @@ or too precise is refused. Those marked ? are optional.
 
 ## The library
 
-It's all of src/ but main.stet, and uses no files or clock. From a module in src/:
+[harbor.stet](harbor.stet) lists what it offers. It uses no files or clock. Add it to your own project
+with `stet add DIR port/harbor`, where DIR is this folder, and then:
 
 ```stet
-import ./channel { Channel }
-import ./forecast { Forecast }
-import ./judgment { Judgment, judge }
-import ./passage { Passage }
-import ./plan { Plan }
-import ./ship { Ship }
-import ./windows { Window, departure_windows }
+import port/harbor { Channel, Forecast, Judgment, Passage, Plan, Ship, Window }
 
 // Returns the verdict and the tightest point, and the departures in the next day that would pass.
 pub fn assess(channel: Channel, tables: Forecast, ship: Ship, plan: Plan) -> (Judgment, List<Window>) {
   passage = Passage.new(channel, tables, ship, plan)  // This fails if their names don't match.
   departure = plan.departure.seconds
-  (judge(passage, departure), departure_windows(passage, departure, departure + 24 * 3600))
+  judgment = harbor.judge(passage, departure)
+  (judgment, harbor.departure_windows(passage, departure, departure + 24 * 3600))
 }
 ```
+
+Read the inputs with `json.decode_strict`, as the command does. Plain `json.decode` skips a field that
+it doesn't know, so a misspelled limit would be no limit at all.
 
 ## What's proved, and what's only tested
 

@@ -30,7 +30,7 @@ pub data CurrentTable { readings: List<CurrentReading>, max_gap_minutes: GapMinu
 pub data CurrentReading { time: Instant, knots: Flow }
 
 // Whether `curve` has this table's readings and no others, and allows the same gaps.
-pub spec fn TideTable.matches(self, curve: Curve) -> Bool {
+internal spec fn TideTable.matches(self, curve: Curve) -> Bool {
   curve.max_gap == @max_gap_minutes * 60
     and curve.points.size == @readings.size
     and every i, reading in @readings {
@@ -38,7 +38,7 @@ pub spec fn TideTable.matches(self, curve: Curve) -> Bool {
     }
 }
 
-pub spec fn CurrentTable.matches(self, curve: Curve) -> Bool {
+internal spec fn CurrentTable.matches(self, curve: Curve) -> Bool {
   curve.max_gap == @max_gap_minutes * 60
     and curve.points.size == @readings.size
     and every i, reading in @readings {
@@ -47,7 +47,7 @@ pub spec fn CurrentTable.matches(self, curve: Curve) -> Bool {
 }
 
 // Centimeters over seconds.
-pub fn TideTable.curve(self) -> Curve {
+internal fn TideTable.curve(self) -> Curve {
   claim @matches(result)
 
   Curve {
@@ -57,7 +57,7 @@ pub fn TideTable.curve(self) -> Curve {
 }
 
 // Hundredths of a knot over seconds.
-pub fn CurrentTable.curve(self) -> Curve {
+internal fn CurrentTable.curve(self) -> Curve {
   claim @matches(result)
 
   Curve {

@@ -13,14 +13,14 @@ import ./units { Tugs }
 pub data Passage { ship: Ship, direction: Direction, legs: List<Leg> } where legs.size > 0
 
 // One stretch, with all that's needed to judge this ship in it.
-pub data Leg {
-  stretch: Stretch,
-  margins: Margins,
-  tugs: Tugs,
-  occupancy: Occupancy,
-  tide: Frozen<Curve>,
-  current: Frozen<Curve>,
-  squat: Frozen<Curve>,
+pub type Leg {
+  pub stretch: Stretch,
+  pub margins: Margins,
+  pub tugs: Tugs,
+  pub occupancy: Occupancy,
+  internal tide: Frozen<Curve>,
+  internal current: Frozen<Curve>,
+  internal squat: Frozen<Curve>,
 } where squat.points.all(point => point.y >= 0)
 
 // A name in one input that another doesn't have.
@@ -31,7 +31,7 @@ pub type Mismatch =
   | no_current_table(Text)
   | no_squat_table(Text)
 
-Mismatch is Shown {
+pub Mismatch is Shown {
   fn text(self) -> Text {
     match self {
       :unknown_stretch(name) => "the plan names \"{name}\", which isn't a stretch of the channel"
@@ -43,7 +43,8 @@ Mismatch is Shown {
   }
 }
 
-pub fn Passage.new(channel: Channel, forecast: Forecast, ship: Ship, plan: Plan) -> Passage {
+pub fn Passage.new(channel: Channel, forecast: Forecast, ship: Ship, plan: Plan) -> Passage
+    fails Mismatch {
   spec inputs = Inputs { channel, forecast, ship, plan }
 
   claim succeeds == inputs.names_agree()

@@ -1,8 +1,8 @@
 #!/bin/sh
-# Tests the output and exit codes of the built program, $PROGRAM. It runs in an empty folder.
+# Tests the output and exit codes of the built program, $PROGRAM.
 set -eu
 
-cp "$(dirname "$0")"/../example/*.json .
+cd "$(dirname "$0")/../example"
 
 # Judges the example with the given options, and checks the exit code and a line of the output.
 expect() {
@@ -10,9 +10,9 @@ expect() {
   expected_text=$2
   shift 2
   code=0
-  "$PROGRAM" channel.json forecast.json ship.json plan.json "$@" > out 2>&1 || code=$?
-  if [ "$code" != "$expected_code" ] || ! grep -qF -- "$expected_text" out; then
-    echo "$*: expected exit code $expected_code and '$expected_text', but got $code: $(cat out)"
+  out=$("$PROGRAM" channel.json forecast.json ship.json plan.json "$@" 2>&1) || code=$?
+  if [ "$code" != "$expected_code" ] || ! echo "$out" | grep -qF -- "$expected_text"; then
+    echo "$*: expected exit code $expected_code and '$expected_text', but got $code: $out"
     exit 1
   fi
 }

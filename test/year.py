@@ -3,6 +3,7 @@
 import json
 import os
 import subprocess
+import tempfile
 from datetime import datetime, timedelta
 
 YEAR = 365 * 24 * 60
@@ -37,12 +38,15 @@ inputs = {
         "stretches": {name: {"knots": 10} for name in names},
     },
 }
-for name, contents in inputs.items():
-    with open(name, "w") as file:
-        json.dump(contents, file)
-
 command = [os.environ["PROGRAM"], *inputs, "--hours", "9000"]
-lines = subprocess.run(command, check=True, capture_output=True, text=True).stdout.splitlines()
+with tempfile.TemporaryDirectory() as folder:
+    for name, contents in inputs.items():
+        with open(os.path.join(folder, name), "w") as file:
+            json.dump(contents, file)
+
+    run = subprocess.run(command, cwd=folder, check=True, capture_output=True, text=True)
+
+lines = run.stdout.splitlines()
 
 # The passage takes 301 minutes with nothing to spare, and the surge is felt 6 minutes either way.
 assert lines[-3].endswith("these would pass:"), lines[-3:]

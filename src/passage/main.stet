@@ -2,18 +2,10 @@
 //
 // Reads the four JSON files, judges the passage and prints the report.
 import cli
+import harbor { Channel, Forecast, Minute, Passage, Plan, Ship, Verdict }
 import io
 import json { Json }
 import system
-import ./channel { Channel }
-import ./forecast { Forecast }
-import ./instant { Minute, Seconds }
-import ./judgment { Verdict }
-import ./passage { Passage }
-import ./plan { Plan }
-import ./report
-import ./ship { Ship }
-import ./windows
 
 // Judges a ship's planned passage. Exits with 0 if it's cleared, and 1 if it isn't.
 data Options {
@@ -53,14 +45,14 @@ fn run(options: Options) -> (Verdict, Text) {
   passage = Passage.new(channel, forecast, ship, plan) catch e { fail BadInput { message: "{e}" } }
 
   departure = options.depart else plan.departure
-  from = max(departure.seconds - options.hours * 3600, instant.first_second)
-  to = min(departure.seconds + options.hours * 3600, instant.last_second)
-  judged = judgment.judge(passage, departure.seconds)
-  open = windows.departure_windows(passage, from, to)
+  from = max(departure.seconds - options.hours * 3600, harbor.first_second)
+  to = min(departure.seconds + options.hours * 3600, harbor.last_second)
+  judged = harbor.judge(passage, departure.seconds)
+  open = harbor.departure_windows(passage, from, to)
 
-  text = report.judgment_text(passage, departure, judged)
+  text = harbor.judgment_text(passage, departure, judged)
     + "\n"
-    + report.windows_text(open, from, to, departure)
+    + harbor.windows_text(open, from, to, departure)
   (judged.verdict, text)
 }
 

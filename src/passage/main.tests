@@ -1,7 +1,7 @@
 // These tests run the real main on a simulated machine that has the example's files.
 import server/scenarios { CommandResult, read_file, run_command, start_command, write_file }
 
-const example = embed "../example/"
+const example = embed "../../example/"
 const inputs = "channel.json forecast.json ship.json plan.json"
 
 fn with_example(scene: fn()) {

@@ -1,0 +1,94 @@
+// Judges a ship's planned passage against depth, bridge height, current limits and tug rules.
+//
+// This is all that a caller sees. Each name is described where it's defined, in src/.
+pub module
+
+import ./src/channel
+import ./src/forecast
+import ./src/instant
+import ./src/judgment
+import ./src/limits
+import ./src/passage
+import ./src/plan
+import ./src/report
+import ./src/ship
+import ./src/timetable
+import ./src/units
+import ./src/windows
+
+// Returns the verdict, the tightest point and the figures for each stretch.
+pub fn judge(passage: Passage, departure: Seconds) -> Judgment {
+  judgment.judge(passage, departure)
+}
+
+// Returns the whole minutes from `from` to `to`, both included, that would be cleared.
+pub fn departure_windows(passage: Passage, from: Seconds, to: Seconds) -> List<Window> {
+  windows.departure_windows(passage, from, to)
+}
+
+// Puts into words what `judge` returned for this passage and departure.
+pub fn judgment_text(passage: Passage, departure: Instant, judgment: Judgment) -> Text {
+  report.judgment_text(passage, departure, judgment)
+}
+
+// Puts into words what `departure_windows` returned for this search, in the departure's offset.
+pub fn windows_text(windows: [Window], from: Seconds, to: Seconds, departure: Instant) -> Text {
+  report.windows_text(windows, from, to, departure)
+}
+
+// The four inputs, each of which can be read from JSON.
+pub type Channel = channel.Channel
+pub type Forecast = forecast.Forecast
+pub type Ship = ship.Ship
+pub type Plan = plan.Plan
+
+// Their parts.
+pub type Stretch = channel.Stretch
+pub type Margins = channel.Margins
+pub type TugRule = channel.TugRule
+pub type TideTable = forecast.TideTable
+pub type TideReading = forecast.TideReading
+pub type CurrentTable = forecast.CurrentTable
+pub type CurrentReading = forecast.CurrentReading
+pub type SquatTable = ship.SquatTable
+pub type SquatRow = ship.SquatRow
+pub type Direction = plan.Direction
+pub type Step = plan.Step
+
+// `Passage.new` joins the four, or fails with a Mismatch.
+pub type Passage = passage.Passage
+pub type Mismatch = passage.Mismatch
+pub type Leg = passage.Leg
+pub type Occupancy = timetable.Occupancy
+
+// The answers.
+pub type Judgment = judgment.Judgment
+pub type Verdict = judgment.Verdict
+pub type Tightest = judgment.Tightest
+pub type Side = judgment.Side
+pub type Finding = limits.Finding
+pub type Table = limits.Table
+pub type Measurements = limits.Measurements
+pub type Clearance = limits.Clearance
+pub type Limit = limits.Limit
+pub type Window = windows.Window
+
+// Times.
+pub type Instant = instant.Instant
+pub type Minute = instant.Minute
+pub type Seconds = instant.Seconds
+pub const first_second = instant.first_second
+pub const last_second = instant.last_second
+
+// Quantities.
+pub type Centimeters = units.Centimeters
+pub type Level = units.Level
+pub type Gap = limits.Gap
+pub type Meters = units.Meters
+pub type Knots = units.Knots
+pub type Flow = units.Flow
+pub type Speed = timetable.Speed
+pub type WaterSpeed = limits.WaterSpeed
+pub type Percent = channel.Percent
+pub type GapMinutes = forecast.GapMinutes
+pub type Tugs = units.Tugs
