@@ -42,3 +42,19 @@ test "a caller can tell why its inputs were refused" {
 }
 END
 stet test
+
+# Checks that the compiler refuses a statement that a caller might write, and says why.
+refuse() {
+  cat > src/misuse.stet <<END
+import port/harbor { Passage }
+
+pub fn misuse(edit passage: Passage) { $1 }
+END
+  if said=$(stet check src/misuse.stet 2>&1) || ! echo "$said" | grep -q "$2"; then
+    echo "expected '$1' to be refused with '$2', but stet said: $said"
+    exit 1
+  fi
+}
+
+# A passage's times and order are worked out once, so they wouldn't follow a later change.
+refuse 'passage.direction = :outbound' readonly
