@@ -58,3 +58,7 @@ END
 
 # A passage's times and order are worked out once, so they wouldn't follow a later change.
 refuse 'passage.direction = :outbound' readonly
+refuse 'passage.ship.length_m = 400' readonly
+refuse 'passage.legs[0].stretch.length_m = 1' readonly
+refuse 'passage = Passage { ..passage, direction: :outbound }' private-field
+refuse 'passage = Passage { ship: passage.ship, direction: :outbound, legs: passage.legs }' private-field
