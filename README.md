@@ -64,6 +64,8 @@ pub fn assess(channel: Channel, tables: Forecast, ship: Ship, plan: Plan) -> (Ju
 }
 ```
 
+A `Passage` can't be changed. To try another ship or plan, make a new one.
+
 Read the inputs with `json.decode_strict`, as the command does. Plain `json.decode` skips a field that
 it doesn't know, so a misspelled limit would be no limit at all.
 
@@ -71,8 +73,7 @@ it doesn't know, so a misspelled limit would be no limit at all.
 
 The proofs run from the four inputs, once they've been read, to what `judge` and `departure_windows`
 return. They take the world to be as [NOTES.md](NOTES.md) describes it: tables run straight between
-readings, and the ship keeps its planned speeds. They cover calls that return, on a passage that
-`Passage.new` built.
+readings, and the ship keeps its planned speeds. They cover calls that return.
 
 **Proved of the real hull and the supplied tables, with no rounding**
 ([src/guarantees.stet](src/guarantees.stet)). At every instant from when the bow enters a stretch

@@ -9,8 +9,13 @@ import ./ship { Ship, squat_curve, squat_matches }
 import ./timetable { Occupancy, Run }
 import ./units { Tugs }
 
-// The legs are in the order that they're sailed.
-pub data Passage { ship: Ship, direction: Direction, legs: List<Leg> } where legs.size > 0
+// The legs are in the order that they're sailed. They're worked out from the ship and the
+// direction, and wouldn't follow a change to either, so only `Passage.new` may set any of these.
+pub type Passage {
+  pub readonly ship: Ship,
+  pub readonly direction: Direction,
+  pub readonly legs: List<Leg>,
+} where legs.size > 0
 
 // One stretch, with all that's needed to judge this ship in it.
 pub type Leg {
