@@ -1,3 +1,5 @@
+import ./forecast { TideReading }
+import ./instant { Instant, first_second, last_second }
 import ./sample { Sample }
 import ./units { Flow }
 
@@ -26,4 +28,11 @@ test "a high water that closes the bridge splits the tide into two windows" {
   // The bar is open from minute 6 to 72, and the bridge is closed between 36 and 48. The ship is on
   // the bar for its first 7.2 minutes, and under the bridge from 6 minutes to 19.2.
   expect sample.minutes(0, 6000) == [(6, 16), (42, 64)]
+}
+
+test "a reading with a mistyped year doesn't hold up a wide search" {
+  var sample = Sample.new()
+  edit tide = sample.forecast.tides.get("t") else panic("the sample has that table")
+  tide.readings.push(TideReading { time: Instant { seconds: 222_696_000_000 }, height_cm: 0 })
+  expect sample.minutes(first_second, last_second) == [(0, 4)]
 }
