@@ -1,4 +1,4 @@
-import ./forecast { TideReading }
+import ./forecast { CurrentReading, CurrentTable, TideReading, TideTable }
 import ./instant { Instant, first_second, last_second }
 import ./sample { Sample }
 import ./units { Flow }
@@ -35,4 +35,25 @@ test "a reading with a mistyped year doesn't hold up a wide search" {
   edit tide = sample.forecast.tides.get("t") else panic("the sample has that table")
   tide.readings.push(TideReading { time: Instant { seconds: 222_696_000_000 }, height_cm: 0 })
   expect sample.minutes(first_second, last_second) == [(0, 4)]
+}
+
+// Days since 1970, through all the years that can be written.
+type Day = Int where first_second / 86_400 <= it <= last_second / 86_400
+
+// Each day drawn gets the sample's 24 minutes of readings, and there's no data between those.
+test "a search finds each day that has data, however far apart they are" (days: List<Day>) {
+  starts = Set.of([0] + days.map(day => day * 24 * 60)).keys().sorted()
+  times =
+    starts.flat_map(start => List.filled_by(5, i => Instant { seconds: (start + i * 6) * 60 }))
+
+  var sample = Sample.new()
+  sample.forecast.tides["t"] = TideTable {
+    readings: times.map(time => TideReading { time, height_cm: 0 }),
+  }
+
+  sample.forecast.currents["c"] = CurrentTable {
+    readings: times.map(time => CurrentReading { time, knots: 0 }),
+  }
+
+  expect sample.minutes(first_second, last_second) == starts.map(start => (start, start + 4))
 }
