@@ -74,6 +74,19 @@ spec fn line_stays_below(a: Point, b: Point, from: Int, to: Int, level: Int) -> 
   every x in max(from, a.x)..min(to, b.x) + 1 { scaled_height(a, b, x) <= level * (b.x - a.x) }
 }
 
+// The first position from `x` on that isn't before the table or in one of its gaps. Returns none
+// if `x` is past its end.
+pub fn Curve.first_known(self, x: Int) -> Int? {
+  claim if result is some(known) { known >= x }
+  claim every from: Int, to: Int {
+    if x <= from <= to and @covers(from, to) { result is some(known) and known <= from }
+  }
+
+  i = @points.partition_point(point => point.x < x)
+  next = try @points.get(i)
+  if i > 0 and next.x - @points[i - 1].x <= @max_gap { x } else { next.x }
+}
+
 // Finds the lowest and highest points from `from` to `to`, both included. Of equal points it takes
 // the first. Returns none unless the table covers all of that range.
 pub fn Curve.extremes(self, from: Int, to: Int) -> Extremes? {

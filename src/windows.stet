@@ -12,7 +12,7 @@ pub spec fn offers(windows: [Window], departure: Int) -> Bool {
   any window in windows { window.first <= departure <= window.last }
 }
 
-// Tries each whole minute from `from` to `to`, both included.
+// Finds the whole minutes from `from` to `to`, both included, that would be cleared.
 pub fn departure_windows(passage: Passage, from: Seconds, to: Seconds) -> List<Window> {
   claim every departure: Seconds {
     if departure % 60 == 0 {
@@ -24,30 +24,41 @@ pub fn departure_windows(passage: Passage, from: Seconds, to: Seconds) -> List<W
   // The windows are in order, and no two could be joined.
   claim every i in 1..result.size { result[i - 1].last + 60 < result[i].first }
 
-  // Only departures within the first leg's tide table can pass, however wide the search is.
-  leg = passage.legs[0]
-  start = max(from, leg.tide.points[0].x - leg.occupancy.enters).ceil_div(60)
-  end = min(to, leg.tide.points[leg.tide.points.size - 1].x).floor_div(60) + 1
-
-  var windows = List<Window>()
-  for minute in start..max(start, end) {
+  var windows = List<Window>(), untried: Int = from
+  while next_to_try(passage, untried) is some(minute) and minute <= to {
+    invariant from <= untried
     invariant every departure: Seconds {
       if departure % 60 == 0 {
         offers(windows, departure)
-          == (from <= departure < minute * 60
+          == (from <= departure < untried
             and departure <= to
             and safety.is_safe_throughout(passage, departure))
       }
     }
 
-    invariant every window in windows { window.last < minute * 60 }
+    invariant every window in windows { window.last < untried }
     invariant every i in 1..windows.size { windows[i - 1].last + 60 < windows[i].first }
 
-    departure = minute * 60
-    if is_cleared(passage, departure) { add_minute(edit windows, departure) }
+    if is_cleared(passage, minute) { add_minute(edit windows, minute) }
+    untried = minute + 60
   }
 
   windows
+}
+
+// The next whole minute from `from` on that might pass. It skips those at which the first leg has
+// no tide, so a search's time goes with the data, and not with its span or with the table's holes.
+fn next_to_try(passage: Passage, from: Int) -> Int? {
+  claim if result is some(minute) { minute >= from and minute % 60 == 0 }
+  claim every departure: Seconds {
+    if departure >= from and departure % 60 == 0 and safety.is_safe_throughout(passage, departure) {
+      result is some(minute) and minute <= departure
+    }
+  }
+
+  leg = passage.legs[0]
+  entry = try leg.tide.first_known(from + leg.occupancy.enters)
+  (entry - leg.occupancy.enters).ceil_div(60) * 60
 }
 
 // Unlike `judge`, this stops at the first leg that fails.
