@@ -5,7 +5,8 @@ SPEC.md is silent on these. Each says what the program does today.
 
 1. **How does the tide run between two readings?** In a straight line. The real tide curves, so
    hourly readings can be off by about 1.6% of the tide's range, in either direction, and the port's
-   margin has to absorb that. A table of only high and low waters would be off by far more, so
+   margin has to absorb that. On an 8 m tide, hourly readings can clear a ship that six-minute ones
+   show to be 13 cm short. A table of only high and low waters would be off by far more, so
    readings more than an hour apart count as missing data, unless the table allows a longer gap.
 2. **Are planned speeds over the ground or through the water?** Over the ground. The current then
    changes how far the hull sinks, and not when the ship arrives.
@@ -15,6 +16,20 @@ SPEC.md is silent on these. Each says what the program does today.
    squat even if they come minutes apart. That can refuse a passage that would just have cleared.
 5. **What is a tug requirement?** A number of tugs that a stretch demands above some ship length,
    draft or current. Tugs don't lift a current limit, and their power isn't considered.
+6. **How quickly does a ship slow down?** At once, as its bow enters a stretch. A real ship carries
+   its speed in, and sinks further. In the example, the Narrows' squat is 79 cm at the planned 8
+   knots, and 150 cm at the 11 that the ship arrives with. Each stretch could instead be judged at
+   the speed of the one before it too, which would refuse more.
+7. **Is a limit of `null` absent, or unknown?** Absent, as if it were left out. So a bridge whose
+   height was exported as `null` is no bridge, and any mast is cleared. Likewise, a draft or air
+   draft of 0 is believed, though some sources write 0 for unknown. Both could be refused instead.
+8. **Should a stretch that lacks one table be held to the limits that the others show?** It isn't.
+   If the ship is too fast for its squat table below a bridge that's far too low, the refusal only
+   says "data is missing", and the tightest point is somewhere else, perhaps with room to spare.
+   The ship is never cleared, but the report could give both reasons.
+9. **Are departures planned to the minute?** Yes, and a window says nothing about the seconds between
+   its minutes. A ship that's in a stretch for less than a minute can meet a brief dip in the tide
+   that it would miss on the minute before and the minute after.
 
 ## Rules that must always hold
 1. A cleared ship keeps the port's margin under its keel and below every bridge, from when its bow
@@ -28,7 +43,7 @@ SPEC.md is silent on these. Each says what the program does today.
 ## Other rules
 - A plan covers the whole channel, in either direction. At departure the bow is at the start of the
   first stretch, and the passage ends when the stern leaves the last. Water outside isn't judged.
-- Speed changes at once as the bow enters a stretch. Past the last, the ship holds its last speed.
+- Past the last stretch, the ship holds its last speed.
 - Entry times are rounded down to the second, and exit times up. Each stretch's time is first
   rounded outward to the millisecond, so a time very near a whole second can move a second further.
 - A squat table with no row for 0 knots starts from no squat at rest.
@@ -37,9 +52,7 @@ SPEC.md is silent on these. Each says what the program does today.
 - Squat is the most that the table gives at any speed up to the greatest through the water.
 - A tide or current table only has to cover the time that the ship is in a stretch that uses it.
 - A refusal says "a limit is broken" if any stretch that has all of its data breaks one, and
-  otherwise "data is missing". A stretch that lacks any table isn't held to its limits, so "data is
-  missing" doesn't promise that more data would clear the passage.
+  otherwise "data is missing", which doesn't promise that more data would clear the passage.
 - The tightest point is the keel or bridge clearance with the fewest centimeters to spare over its
   margin. Ties go to the stretch sailed first, then the keel, then the earliest reading or end of
   the ship's stay. Stretches that lack data aren't measured, so they're left out.
-- Departures are whole minutes. A window says nothing about the seconds between them.

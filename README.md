@@ -107,7 +107,9 @@ until the stern leaves it, and at every speed that the ship makes in that time:
 
 **Only tested:**
 
-- Reading the files and the options, and choosing the span that the command searches.
+- Reading the files and the options, choosing the span that the command searches, and passing a
+  caller's arguments on in harbor.stet.
+- That a search skips the holes in a table quickly.
 - Putting the results into words, including times of day, and the exit code.
 - Which name a refused set of inputs is blamed on, and which time is given for a clearance when the
   tide is equally bad at several.
@@ -116,4 +118,4 @@ until the stern leaves it, and at every speed that the ship makes in that time:
 **Checked at run time:** numbers' ranges and the order of tables, as the inputs are read or built.
 
 Tests also compare verdicts, tightest margins and windows with a model that sails random harbors a
-second at a time. Searching a year of six-minute readings over 50 stretches takes about four seconds.
+second at a time. Searching a year of six-minute readings over 50 stretches takes about five seconds.
