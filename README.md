@@ -53,21 +53,29 @@ or too precise is refused. Those marked ? are optional.
 with `stet add DIR port/harbor`, where DIR is this folder, and then:
 
 ```stet
-import port/harbor { Channel, Forecast, Judgment, Passage, Plan, Ship, Window }
+import port/harbor { Judgment, Passage, Window }
 
-// Returns the verdict and the tightest point, and the departures in the next day that would pass.
-pub fn assess(channel: Channel, tables: Forecast, ship: Ship, plan: Plan) -> (Judgment, List<Window>) {
-  passage = Passage.new(channel, tables, ship, plan)  // This fails if their names don't match.
-  departure = plan.departure.seconds
+// Takes the four inputs as JSON text. Returns the verdict and the tightest point, and the
+// departures in the next day that would pass.
+pub fn assess(channel: [u8], tables: [u8], ship: [u8], plan: [u8]) -> (Judgment, List<Window>) {
+  planned = harbor.read_plan(plan)
+  passage = Passage.new(
+    harbor.read_channel(channel),
+    harbor.read_forecast(tables),
+    harbor.read_ship(ship),
+    planned,
+  )
+  departure = planned.departure.seconds
   judgment = harbor.judge(passage, departure)
   (judgment, harbor.departure_windows(passage, departure, departure + 24 * 3600))
 }
 ```
 
-A `Passage` can't be changed. To try another ship or plan, make a new one.
+Always read the inputs with those four functions. The command does, so they refuse just what it
+refuses, with a `json.Error` that says where and why. `Passage.new` then fails with a `Mismatch` if
+the inputs' names don't agree.
 
-Read the inputs with `json.decode_strict`, as the command does. Plain `json.decode` skips a field that
-it doesn't know, so a misspelled limit would be no limit at all.
+A `Passage` can't be changed. To try another ship or plan, make a new one.
 
 ## What's proved, and what's only tested
 

@@ -3,6 +3,7 @@
 // This is all that a caller sees. Each name is described where it's defined, in src/.
 pub module
 
+import json
 import ./src/channel
 import ./src/forecast
 import ./src/instant
@@ -15,6 +16,13 @@ import ./src/ship
 import ./src/timetable
 import ./src/units
 import ./src/windows
+
+// These read the four inputs from JSON text, and fail with a `json.Error` that says where and why.
+// They're strict, since a misspelled limit would otherwise be no limit at all.
+pub fn read_channel(text: [u8]) -> Channel fails json.Error { json.decode_strict<Channel>(text) }
+pub fn read_forecast(text: [u8]) -> Forecast fails json.Error { json.decode_strict<Forecast>(text) }
+pub fn read_ship(text: [u8]) -> Ship fails json.Error { json.decode_strict<Ship>(text) }
+pub fn read_plan(text: [u8]) -> Plan fails json.Error { json.decode_strict<Plan>(text) }
 
 // Returns the verdict, the tightest point and the figures for each stretch.
 pub fn judge(passage: Passage, departure: Seconds) -> Judgment {
@@ -36,7 +44,7 @@ pub fn windows_text(windows: [Window], from: Seconds, to: Seconds, departure: In
   report.windows_text(windows, from, to, departure)
 }
 
-// The four inputs, each of which can be read from JSON.
+// The four inputs.
 pub type Channel = channel.Channel
 pub type Forecast = forecast.Forecast
 pub type Ship = ship.Ship

@@ -21,24 +21,23 @@ const tables = embed "../example/forecast.json"
 const ship = embed "../example/ship.json"
 const plan = embed "../example/plan.json"
 
-fn assess_example(plan_text: [u8]) -> (Judgment, List<Window>) {
-  assess(
-    json.decode_strict<Channel>(channel),
-    json.decode_strict<Forecast>(tables),
-    json.decode_strict<Ship>(ship),
-    json.decode_strict<Plan>(plan_text),
-  )
-}
-
 test "a caller gets the verdict, the tightest point and the departures" {
-  (judgment, windows) = assess_example(plan)
+  (judgment, windows) = assess(channel, tables, ship, plan)
   expect judgment.verdict == :cleared
   expect judgment.tightest.map(point => (point.leg, point.clearance.spare_cm())) == (2, 23)
   expect windows.map(window => (window.last - window.first) / 60) == [128]
 }
 
 test "a caller can tell why its inputs were refused" {
-  expect assess_example(plan.replace("Basin", "Dock")) fails Mismatch.unknown_stretch("Dock")
+  expect assess(channel, tables, ship, plan.replace("Basin", "Dock"))
+    fails Mismatch.unknown_stretch("Dock")
+}
+
+test "a misspelled field is refused in each input" {
+  expect harbor.read_channel(channel.replace("bridge_height_cm", "bridge_cm")) fails json.Error { .. }
+  expect harbor.read_forecast(tables.replace("max_gap_minutes", "max_gap")) fails json.Error { .. }
+  expect harbor.read_ship(ship.replace(`"name"`, `"draft": 1, "name"`)) fails json.Error { .. }
+  expect harbor.read_plan(plan.replace("tugs", "tug")) fails json.Error { .. }
 }
 END
 stet test

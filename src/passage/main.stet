@@ -2,9 +2,9 @@
 //
 // Reads the four JSON files, judges the passage and prints the report.
 import cli
-import harbor { Channel, Forecast, Minute, Passage, Plan, Ship, Verdict }
+import harbor { Minute, Passage, Verdict }
 import io
-import json { Json }
+import json
 import system
 
 // Judges a ship's planned passage. Exits with 0 if it's cleared, and 1 if it isn't.
@@ -30,18 +30,16 @@ type Hours = Int where 0 <= it <= 100_000_000
 
 data BadInput { message: Text }
 
-fn read<T: Json + Owned>(file: cli.File) -> T {
+fn read<T: Owned>(file: cli.File, reader: fn([u8]) -> T fails json.Error) -> T {
   bytes = io.read(file.path()) catch e { fail BadInput { message: "{e}" } }
-
-  // A misspelled limit has to be an error, or it would be no limit at all.
-  json.decode_strict<T>(bytes) catch e { fail BadInput { message: "{file.path()}: {e}" } }
+  reader(bytes) catch e { fail BadInput { message: "{file.path()}: {e}" } }
 }
 
 fn run(options: Options) -> (Verdict, Text) {
-  channel = read<Channel>(options.channel)
-  forecast = read<Forecast>(options.forecast)
-  ship = read<Ship>(options.ship)
-  plan = read<Plan>(options.plan)
+  channel = read(options.channel, harbor.read_channel)
+  forecast = read(options.forecast, harbor.read_forecast)
+  ship = read(options.ship, harbor.read_ship)
+  plan = read(options.plan, harbor.read_plan)
   passage = Passage.new(channel, forecast, ship, plan) catch e { fail BadInput { message: "{e}" } }
 
   departure = options.depart else plan.departure
