@@ -33,6 +33,17 @@ test "a caller can tell why its inputs were refused" {
     fails Mismatch.unknown_stretch("Dock")
 }
 
+test "a null isn't taken for a limit that was left out" {
+  (field, value) = each(
+    ("bridge_height_cm", "5400"),
+    ("max_current_knots", "2.0"),
+    ("margins", `{"under_keel_cm": 100, "under_keel_percent": 15, "overhead_cm": 200}`),
+    ("draft_over_cm", "1200"),
+  )
+  expect harbor.read_channel(channel.replace("\"{field}\": {value}", "\"{field}\": null"))
+    fails json.Error { .. }
+}
+
 test "a misspelled field is refused in each input" {
   expect harbor.read_channel(channel.replace("bridge_height_cm", "bridge_cm")) fails json.Error { .. }
   expect harbor.read_forecast(tables.replace("max_gap_minutes", "max_gap")) fails json.Error { .. }

@@ -70,6 +70,33 @@ test "a misspelled limit is refused" with scenarios {
   })
 }
 
+test "a null isn't taken for a limit that was left out" with scenarios {
+  (field, value) = each(
+    ("bridge_height_cm", "5400"),
+    ("max_current_knots", "2.0"),
+    ("margins", `{"under_keel_cm": 100, "under_keel_percent": 15, "overhead_cm": 200}`),
+    ("draft_over_cm", "1200"),
+  )
+  with_example(() => {
+    change("ship.json", "4750", "6000")
+    change("channel.json", "\"{field}\": {value}", "\"{field}\": null")
+    expect_refusal(field)
+  })
+}
+
+test "a draft or an air draft of 0 is refused, and one of 1 isn't" with scenarios {
+  (field, value) = each(("draft_cm", "1345"), ("air_draft_cm", "4750"))
+  with_example(() => {
+    change("ship.json", value, "0")
+    expect_refusal("ship.json: \"{field}\"")
+
+    change("ship.json", "\"{field}\": 0", "\"{field}\": {value}")
+    change("ship.json", "1345", "1")
+    change("ship.json", "4750", "1")
+    expect run_command(inputs).exit_code == 0
+  })
+}
+
 test "a mistake in the plan is refused" with scenarios {
   (before, after, message) = each(
     (`"knots": 11`, `"knots": 0`, "knots"),
