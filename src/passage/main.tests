@@ -84,6 +84,20 @@ test "a null isn't taken for a limit that was left out" with scenarios {
   })
 }
 
+test "the refusal of a null names the file and the field, even a table or a stretch"
+    with scenarios {
+  (path, value, field) = each(
+    ("channel.json", "5400", "stretches[2].bridge_height_cm"),
+    ("forecast.json", "840", "currents.Basin.max_gap_minutes"),
+    ("ship.json", "1345", "draft_cm"),
+    ("plan.json", `{"knots": 8}`, "stretches.Narrows"),
+  )
+  with_example(() => {
+    change(path, value, "null")
+    expect_refusal("{path}: {field}: is null")
+  })
+}
+
 test "a draft or an air draft of 0 is refused, and one of 1 isn't" with scenarios {
   (field, value) = each(("draft_cm", "1345"), ("air_draft_cm", "4750"))
   with_example(() => {

@@ -1,0 +1,36 @@
+import json { Json, Tree }
+
+// The path of every value in `tree`, starting with its own.
+fn paths(tree: Tree) -> List<List<Text>> {
+  var found: List<List<Text>> = [[]]
+  match tree {
+    :list(items) => for i, item in items {
+      for path in paths(item) { found.push(["{i}"] + path) }
+    }
+    :object(fields) => for i, name in fields.names {
+      for path in paths(fields.values[i]) { found.push([name] + path) }
+    }
+    else => {}
+  }
+
+  found
+}
+
+// `input` has to be accepted as it is, and to be refused if any one value in it is null.
+fn expect_no_nulls<T: Json + Owned>(input: T, reader: fn([u8]) -> T fails json.Error) {
+  text = json.encode(input)
+  _ = reader(text)
+
+  tree = json.parse(text).tree()
+  for path in paths(tree) {
+    var blanked = copy tree
+    expect blanked.put_at(path.map(step => step[..]), :null)
+    expect reader(blanked.json()) fails json.Error { .. }
+  }
+}
+
+// The inputs are drawn from their types, so these also try any field that's added later.
+test "no part of a channel may be null" (input: Channel) { expect_no_nulls(input, read_channel) }
+test "no part of a forecast may be null" (input: Forecast) { expect_no_nulls(input, read_forecast) }
+test "no part of a ship may be null" (input: Ship) { expect_no_nulls(input, read_ship) }
+test "no part of a plan may be null" (input: Plan) { expect_no_nulls(input, read_plan) }
