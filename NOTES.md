@@ -20,14 +20,11 @@ SPEC.md is silent on these. Each says what the program does today.
    its speed in, and sinks further. In the example, the Narrows' squat is 79 cm at the planned 8
    knots, and 150 cm at the 11 that the ship arrives with. Each stretch could instead be judged at
    the speed of the one before it too, which would refuse more.
-7. **Is a limit of `null` absent, or unknown?** Absent, as if it were left out. So a bridge whose
-   height was exported as `null` is no bridge, and any mast is cleared. Likewise, a draft or air
-   draft of 0 is believed, though some sources write 0 for unknown. Both could be refused instead.
-8. **Should a stretch that lacks one table be held to the limits that the others show?** It isn't.
+7. **Should a stretch that lacks one table be held to the limits that the others show?** It isn't.
    If the ship is too fast for its squat table below a bridge that's far too low, the refusal only
    says "data is missing", and the tightest point is somewhere else, perhaps with room to spare.
    The ship is never cleared, but the report could give both reasons.
-9. **Are departures planned to the minute?** Yes, and a window says nothing about the seconds between
+8. **Are departures planned to the minute?** Yes, and a window says nothing about the seconds between
    its minutes. A ship that's in a stretch for less than a minute can meet a brief dip in the tide
    that it would miss on the minute before and the minute after.
 
@@ -39,6 +36,7 @@ SPEC.md is silent on these. Each says what the program does today.
 4. Rounding never works in the ship's favor.
 5. Every departure time that's offered would be cleared, and none that would be is left out.
 6. No measured point of the passage is tighter than the one reported as the tightest.
+7. A figure given as unknown is never taken for no limit.
 
 ## Other rules
 - A plan covers the whole channel, in either direction. At departure the bow is at the start of the

@@ -33,8 +33,9 @@ if it isn't, 2 for bad input, and 3 if the report couldn't be written.
 ## The inputs
 
 Each is a JSON file like those in [example/](example). Heights are whole centimeters, meters and
-knots have up to two decimal places, and times are RFC 3339, with an offset. A field that's unknown
-or too precise is refused. Those marked ? are optional.
+knots have up to two decimal places, and times are RFC 3339, with an offset. A field that's misspelled
+or too precise is refused. So is `null` anywhere, and a `draft_cm` or `air_draft_cm` of 0, since exports
+write those for "unknown". The fields marked ? may be left out.
 
 | File | Fields |
 |-|-|

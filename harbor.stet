@@ -90,6 +90,7 @@ pub const last_second = instant.last_second
 
 // Quantities.
 pub type Centimeters = units.Centimeters
+pub type Draft = ship.Draft
 pub type Level = units.Level
 pub type Gap = limits.Gap
 pub type Meters = units.Meters

@@ -24,6 +24,10 @@ pub data Stretch {
   tug_rules: List<TugRule> = [],
 }
 
+// Exports write null for a figure that they don't know, which mustn't pass for having no limit.
+Stretch is Json { null_is_none = false }
+TugRule is Json { null_is_none = false }
+
 pub type Percent = Decimal(2) where 0 <= it <= 100
 
 // No field has a default, so that a margin can't be dropped by leaving it out.

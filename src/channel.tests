@@ -24,7 +24,7 @@ test "a tug rule applies only when all of its thresholds are exceeded" {
     {"tugs": 2, "draft_over_cm": 1200}]
     `
   stretch = channel_of([stretch_json("a", rules)]).stretches[0]
-  small = Ship { name: "", length_m: 250, draft_cm: 1200, air_draft_cm: 0, squat: Map() }
+  small = Ship { name: "", length_m: 250, draft_cm: 1200, air_draft_cm: 1, squat: Map() }
 
   expect stretch.tugs_needed(small, 3) == 1
   expect stretch.tugs_needed(Ship { ..small, draft_cm: 1201 }, 3) == 2

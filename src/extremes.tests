@@ -45,8 +45,8 @@ test "the largest and smallest inputs are judged and reported" {
   var sample = Sample.new()
   sample.swing(start, level, flow)
   sample.ship.length_m = length
-  sample.ship.draft_cm = size_cm
-  sample.ship.air_draft_cm = size_cm
+  sample.ship.draft_cm = max(size_cm, 1)
+  sample.ship.air_draft_cm = max(size_cm, 1)
   sample.ship.squat["s"] = [SquatRow { knots: 10_000, squat_cm: size_cm }]
   sample.channel.margins.under_keel_percent = 100
   for edit stretch in sample.channel.stretches {

@@ -3,11 +3,15 @@ import json { Json }
 import ./curve { Curve, Point }
 import ./units { Centimeters, Knots, Meters }
 
+// No ship measures 0 below or above the waterline, but exports write that for a figure that they
+// don't know.
+pub type Draft = Int where 1 <= it <= 1_000_000
+
 pub data Ship {
   name: Text,
   length_m: Meters,
-  draft_cm: Centimeters,      // the deepest draft at rest
-  air_draft_cm: Centimeters,  // from the waterline to the highest point
+  draft_cm: Draft,      // the deepest draft at rest
+  air_draft_cm: Draft,  // from the waterline to the highest point
   // A hull sinks further in a canal than in open water, so there's a table for each kind of water.
   squat: Map<Text, SquatTable>,
 }

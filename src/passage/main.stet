@@ -32,7 +32,13 @@ data BadInput { message: Text }
 
 fn read<T: Owned>(file: cli.File, reader: fn([u8]) -> T fails json.Error) -> T {
   bytes = io.read(file.path()) catch e { fail BadInput { message: "{e}" } }
-  reader(bytes) catch e { fail BadInput { message: "{file.path()}: {e}" } }
+  reader(bytes) catch e { fail BadInput { message: "{file.path()}: {problem(e)}" } }
+}
+
+// An error's usual text hides the name of a table or of a plan's stretch, which may be the very
+// field that's null.
+fn problem(e: json.Error) -> Text {
+  if e.reason.unquoted() == "is null" { e.public_message() } else { "{e}" }
 }
 
 fn run(options: Options) -> (Verdict, Text) {

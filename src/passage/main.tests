@@ -94,7 +94,7 @@ test "the refusal of a null names the file and the field, even a table or a stre
   )
   with_example(() => {
     change(path, value, "null")
-    expect_refusal("{path}: {field}: is null")
+    expect_refusal("{path}: \"{field}\": is null")
   })
 }
 
@@ -129,8 +129,8 @@ test "a number that's too precise or out of range is refused, and never rounded"
   (path, before, after, message) = each(
     ("ship.json", "294.1", "294.101", `"length_m": must have at most 2 digits`),
     ("ship.json", "1345", "1345.4", `"draft_cm": must be a whole number`),
-    ("ship.json", "1345", "-1345", `"draft_cm": must be 0 to`),
-    ("ship.json", "4750", "-4750", `"air_draft_cm": must be 0 to`),
+    ("ship.json", "1345", "-1345", `"draft_cm": must be 1 to`),
+    ("ship.json", "4750", "-4750", `"air_draft_cm": must be 1 to`),
     ("ship.json", "137", "137.5", "must be a whole number"),
     ("channel.json", "1380", "1379.6", `depth_cm": must be a whole number`),
     ("channel.json", "2.0", "1.996", `max_current_knots": must have at most 2 digits`),
