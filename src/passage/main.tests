@@ -192,6 +192,134 @@ test "each kind of limit in the files can refuse the example" with scenarios {
   })
 }
 
+// Ends a table of the forecast with the given reading, by dropping the ones after it.
+fn end_table_with(reading: Str) {
+  (before, after) = (read_file("forecast.json") else panic("the example has it")).cut_text(reading)
+  (_, rest) = (after else panic("the example has that reading")).cut(']')
+  write_file("forecast.json", "{before}{reading}\}]{rest else panic("its list ends")}")
+}
+
+// Expects a refusal that starts with these lines and has these rows, given without their padding.
+fn expect_report(time: Str, summary: Str, rows: [Str]) -> Text {
+  run = run_command("{inputs} --depart 2027-01-08T{time}:00+01:00")
+  expect run.exit_code == 1
+  expect run.stdout.cut_text("\n\n").0 == summary
+
+  lines = run.stdout.lines().map(line => line.words().list().join(" "))
+  for row in rows { expect lines.has(row) }
+  run.stdout
+}
+
+test "a short squat table doesn't hide a bridge that's too low" with scenarios {
+  summary = """
+    NOT CLEARED (a limit is broken): Northern Star, inbound, departing 2027-01-08T14:00:00+01:00
+      Narrows: the speed through the water is beyond the squat table
+      High Bridge: -526 cm below the bridge at 14:41:00, 726 cm short
+      High Bridge: the speed through the water is beyond the squat table
+    Tightest point that could be measured: High Bridge, -526 cm below the bridge at 14:41:00, 726 cm short
+    """
+  with_example(() => {
+    change("ship.json", "4750", "5500")
+    change("plan.json", `"knots": 6`, `"knots": 12.5`)
+    report = expect_report("14:00", summary, [
+      "Narrows 14:21:47 14:37:33 412 11.79 ? ? - 1.01/2.00 0/0",
+      "High Bridge 14:36:46 14:41:00 422 11.86 ? ? -526/200 0.73/- 2/0",
+    ])
+    expect report.contains("\nNo departure from ")
+  })
+}
+
+test "a bridge can be the tightest point of a stretch whose squat is unknown" with scenarios {
+  summary = """
+    NOT CLEARED (data is missing): Northern Star, inbound, departing 2027-01-08T14:00:00+01:00
+      Narrows: the speed through the water is beyond the squat table
+      High Bridge: the speed through the water is beyond the squat table
+    Tightest point that could be measured: High Bridge, 224 cm below the bridge at 14:41:00, 24 cm to spare
+    """
+  with_example(() => {
+    change("plan.json", `"knots": 6`, `"knots": 12.5`)
+    _ = expect_report("14:00", summary, [])
+  })
+}
+
+test "a short tide table doesn't hide the current or the tugs" with scenarios {
+  summary = """
+    NOT CLEARED (a limit is broken): Northern Star, inbound, departing 2027-01-08T12:00:00+01:00
+      Outer Bar: the tide table doesn't cover the ship's time here
+      Narrows: the current reaches 2.23 kn, and the limit is 2.00 kn
+      Narrows: 1 tug needed, and 0 planned
+      Narrows: the tide table doesn't cover the ship's time here
+      High Bridge: the tide table doesn't cover the ship's time here
+      Basin: the tide table doesn't cover the ship's time here
+    Tightest point: unknown
+    """
+  with_example(() => {
+    end_table_with(`12:00:00+01:00", "height_cm": 220`)
+    _ = expect_report("12:00", summary, [
+      "Narrows 12:21:47 12:38:22 ? 5.83 54 ? - 2.23/2.00 0/1",
+      "High Bridge 12:36:46 12:42:07 ? 3.85 22 ? ? 2.18/- 2/0",
+    ])
+  })
+}
+
+test "a short current table doesn't hide a keel that's short even without squat" with scenarios {
+  summary = """
+    NOT CLEARED (a limit is broken): Northern Star, inbound, departing 2027-01-08T11:00:00+01:00
+      Outer Bar: 161 cm under the keel at 11:00:00, 41 cm short even without squat
+      Outer Bar: the current table doesn't cover the ship's time here
+      Narrows: the current table doesn't cover the ship's time here
+      High Bridge: the current table doesn't cover the ship's time here
+      Basin: 124 cm under the keel at 11:38:56, 11 cm short
+    Tightest point that could be measured: Basin, 124 cm under the keel at 11:38:56, 11 cm short
+    """
+  with_example(() => {
+    end_table_with(`09:00:00+01:00", "knots": -0.1`)
+    _ = expect_report("11:00", summary, [
+      "Outer Bar 11:00:00 11:23:00 126 ? ? ? - ? ?",
+      "High Bridge 11:36:46 11:42:07 183 ? ? ? 458/200 ? ?",
+    ])
+  })
+}
+
+test "after every table has ended, each stretch names the tide and the current" with scenarios {
+  summary = """
+    NOT CLEARED (data is missing): Northern Star, inbound, departing 2027-01-08T23:00:00+01:00
+      Outer Bar: the tide table doesn't cover the ship's time here
+      Outer Bar: the current table doesn't cover the ship's time here
+      Narrows: the tide table doesn't cover the ship's time here
+      Narrows: the current table doesn't cover the ship's time here
+      High Bridge: the tide table doesn't cover the ship's time here
+      High Bridge: the current table doesn't cover the ship's time here
+      Basin: the tide table doesn't cover the ship's time here
+      Basin: the current table doesn't cover the ship's time here
+    Tightest point: unknown
+    """
+  with_example(() => {
+    report = expect_report("23:00", summary, [])
+    expect report.ends_with("pass:\n  2027-01-08T13:30:00+01:00 to 2027-01-08T16:08:00+01:00\n")
+  })
+}
+
+test "too few tugs for any current are reported with no table at all" with scenarios {
+  summary = """
+    NOT CLEARED (a limit is broken): Northern Star, inbound, departing 2027-01-08T23:00:00+01:00
+      Outer Bar: the tide table doesn't cover the ship's time here
+      Outer Bar: the current table doesn't cover the ship's time here
+      Narrows: the tide table doesn't cover the ship's time here
+      Narrows: the current table doesn't cover the ship's time here
+      High Bridge: the tide table doesn't cover the ship's time here
+      High Bridge: the current table doesn't cover the ship's time here
+      Basin: at least 2 tugs needed, and 1 planned
+      Basin: the tide table doesn't cover the ship's time here
+      Basin: the current table doesn't cover the ship's time here
+    Tightest point: unknown
+    """
+  with_example(() => {
+    change("plan.json", `3, "tugs": 2`, `3, "tugs": 1`)
+    _ = expect_report("23:00", summary, ["Basin 23:38:56 23:55:05 ? ? ? ? - ? ?"])
+  })
+}
+
 test "a mistake in the options doesn't count as a verdict" with scenarios {
   options = each("--hours -1", "--depart 2027-01-08T14:00:00", "--dpart 2027-01-08T14:00:00Z")
   with_example(() => {
