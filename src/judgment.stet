@@ -19,8 +19,8 @@ pub data Tightest { leg: Size, side: Side, clearance: Clearance }
 pub fn judge(passage: Passage, departure: Seconds) -> Judgment {
   claim (result.verdict is :cleared) == safety.is_safe_throughout(passage, departure)
 
-  // A limit is only said to be broken where the tables show it, and data is only said to be missing
-  // where a table falls short.
+  // A limit is said to be broken just where the tables show it, whichever others fall short. Data
+  // is only said to be missing where a table falls short.
   claim (result.verdict is :breaks_limits)
     == any leg in passage.legs { safety.is_shown_unsafe(passage, leg, departure) }
   claim if result.verdict is :lacks_data {

@@ -5,6 +5,7 @@ import ./channel { Channel, Margins, Percent, Stretch, TugRule }
 import ./forecast { CurrentReading, CurrentTable, Forecast, TideReading, TideTable }
 import ./instant { Instant }
 import ./judgment { Verdict }
+import ./limits { Limit, Table }
 import ./plan { Plan, Step }
 import ./sample { Sample }
 import ./ship { Ship, SquatRow }
@@ -104,53 +105,84 @@ fn look_up(rows: [(Int, Int)], max_gap: Int, x: Int) -> (Int, Int)? {
   none
 }
 
-data Outcome { spare_cm: Int, is_within_limits: Bool }
+// The least and the most that a table gives, or none if it misses any of those positions.
+fn range_of(rows: [(Int, Int)], max_gap: Int, from: Int, to: Int) -> (Int, Int)? {
+  var low = 9999, high = -9999
+  for x in from..=to {
+    (below, above) = try look_up(rows, max_gap, x)
+    low = min(low, below)
+    high = max(high, above)
+  }
+
+  (low, high)
+}
+
+// `spares_cm` has what's to spare at each clearance that's known.
+data Outcome { broken: List<Limit> = [], short: List<Table> = [], spares_cm: List<Int> = [] }
 
 // `cables` holds the ship's speed over each cable that the bow covers while it's in the stretch.
 fn model_stretch(sample: Sample, stretch: Stretch, entry: Int, cables: [Int]) -> Outcome? {
   ship = sample.ship
-  tide = (try sample.forecast.tides.get(stretch.tide)).readings.map(
+  tides = (try sample.forecast.tides.get(stretch.tide)).readings.map(
     row => (Int(row.time.seconds), Int(row.height_cm))
   )
-  flow = (try sample.forecast.currents.get(stretch.current)).readings.map(
+  flows = (try sample.forecast.currents.get(stretch.current)).readings.map(
     row => (Int(row.time.seconds), row.knots.units)
   )
-  squat =
+  squats =
     [(0, 0)] + (try ship.squat.get(stretch.squat)).map(row => (row.knots.units, Int(row.squat_cm)))
   sign = if sample.plan.direction is :inbound { 1 } else { -1 }
 
-  var low = 9999, high = -9999, current = 0, water_speed = 0, sinkage = 0
-  for second in entry..=entry + cables.sum(knots => 360 / knots) {
-    (below, above) = try look_up(tide, 900, second)
-    (least, most) = try look_up(flow, 900, second)
-    low = min(low, below)
-    high = max(high, above)
+  exit = entry + cables.sum(knots => 360 / knots)
+  tide = range_of(tides, 900, entry, exit)
+  flow = range_of(flows, 900, entry, exit)
+
+  var outcome = Outcome {}, current: Int? = none, sinkage: Int? = none
+  if tide is none { outcome.short.push(:tide) }
+  if flow is some((least, most)) {
+    var water_speed = 0
     for push in [least * sign, most * sign] {
-      current = max(current, push.abs())
       for knots in cables { water_speed = max(water_speed, (knots * 100 - push).abs()) }
     }
-  }
 
-  for speed in 0..=water_speed { sinkage = max(sinkage, (try look_up(squat, 9999, speed)).1) }
+    current = max(least.abs(), most.abs())
+    sinkage = range_of(squats, 9999, 0, water_speed).map(range => range.1)
+    if sinkage is none { outcome.short.push(:squat) }
+  } else {
+    outcome.short.push(:current)
+  }
 
   margins = stretch.margins else sample.channel.margins
   var margin = Int(margins.under_keel_cm)
   while margin * 10_000 < ship.draft_cm * margins.under_keel_percent.units { margin += 1 }
 
-  var spare_cm = stretch.depth_cm + low - ship.draft_cm - sinkage - margin
-  if stretch.bridge_height_cm is some(height) {
-    spare_cm = min(spare_cm, height - high - ship.air_draft_cm - margins.overhead_cm)
+  if tide is some((low, high)) {
+    keel_cm = stretch.depth_cm + low - ship.draft_cm - (sinkage else 0) - margin
+    if keel_cm < 0 { outcome.broken.push(:under_keel) }
+    if sinkage is not none { outcome.spares_cm.push(keel_cm) }
+
+    if stretch.bridge_height_cm is some(height) {
+      mast_cm = height - high - ship.air_draft_cm - margins.overhead_cm
+      if mast_cm < 0 { outcome.broken.push(:overhead) }
+      outcome.spares_cm.push(mast_cm)
+    }
+  }
+
+  if current is some(met) and stretch.max_current_knots is some(limit) and met > limit.units {
+    outcome.broken.push(:current)
   }
 
   tugs = (try sample.plan.stretches.get(stretch.name)).tugs
-  lacks_tugs =
-    (tugs < 1 and ship.length_m > 400 and ship.draft_cm > 1000) or (tugs < 2 and current > 160)
-  is_too_swift = stretch.max_current_knots is some(limit) and current > limit.units
-  Outcome { spare_cm, is_within_limits: spare_cm >= 0 and not lacks_tugs and not is_too_swift }
+  if (tugs < 1 and ship.length_m > 400 and ship.draft_cm > 1000)
+      or (tugs < 2 and current is some(met) and met > 160) {
+    outcome.broken.push(:tugs)
+  }
+
+  outcome
 }
 
-// The verdict, and the centimeters to spare at the tightest point.
-fn model(sample: Sample, departure: Int) -> (Verdict, Int?) {
+// One outcome for each stretch, in the order that they're sailed.
+fn model(sample: Sample, departure: Int) -> List<Outcome> {
   var route = copy sample.channel.stretches
   if sample.plan.direction is :outbound { route.reverse() }
 
@@ -165,17 +197,16 @@ fn model(sample: Sample, departure: Int) -> (Verdict, Int?) {
   hull = sample.ship.length_m.units / cm_per_cable
   cables.grow_by(hull, cables[cables.size - 1])
 
-  var outcomes = List<Outcome>()
-  for i, stretch in route {
+  List.filled_by(route.size, i => {
     entry = departure + cables[..starts[i]].sum(knots => 360 / knots)
-    outcomes.push(
-      model_stretch(sample, stretch, entry, cables[starts[i]..starts[i + 1] + hull]) else continue
-    )
-  }
+    model_stretch(sample, route[i], entry, cables[starts[i]..starts[i + 1] + hull])
+      else panic("every table exists")
+  })
+}
 
-  spare_cm = outcomes.map(outcome => outcome.spare_cm).min()
-  if outcomes.any(outcome => not outcome.is_within_limits) { return (:breaks_limits, spare_cm) }
-  (if outcomes.size == route.size { :cleared } else { :lacks_data }, spare_cm)
+fn model_verdict(outcomes: [Outcome]) -> Verdict {
+  if outcomes.any(outcome => not outcome.broken.is_empty()) { return :breaks_limits }
+  if outcomes.all(outcome => outcome.short.is_empty()) { :cleared } else { :lacks_data }
 }
 
 // Returns the verdicts, so that a test can tell that the samples aren't all alike.
@@ -187,7 +218,9 @@ fn compare(seed: u64) -> List<Verdict> {
 
   List.filled_by(4, _ => {
     departure = (rng.below(71) - 10) * 60
-    (verdict, spare_cm) = model(sample, departure)
+    outcomes = model(sample, departure)
+    verdict = model_verdict(outcomes)
+    spare_cm = outcomes.flat_map(outcome => outcome.spares_cm).min()
     judged = judgment.judge(passage, departure)
     expect judged.verdict == verdict
     expect judged.tightest.map(point => point.clearance.spare_cm()) == spare_cm

@@ -38,7 +38,7 @@ pub spec fn has_data(passage: Passage, leg: Leg, departure: Int) -> Bool {
     and reaches(:squat, passage, leg, departure)
 }
 
-// Whether the ship keeps one of the limits. This only means something where there's data.
+// Whether the ship keeps one of the limits. This only means something if it can be judged.
 pub spec fn keeps(limit: Limit, passage: Passage, leg: Leg, departure: Int) -> Bool {
   from = departure + leg.occupancy.enters
   to = departure + leg.occupancy.leaves
@@ -51,9 +51,32 @@ pub spec fn keeps(limit: Limit, passage: Passage, leg: Leg, departure: Int) -> B
   }
 }
 
-// The tables cover the ship in this stretch, and show that it isn't safe there.
+// Whether the tables that do reach far enough show that the ship breaks this limit.
+pub spec fn is_shown_broken(limit: Limit, passage: Passage, leg: Leg, departure: Int) -> Bool {
+  from = departure + leg.occupancy.enters
+  to = departure + leg.occupancy.leaves
+
+  if can_judge(limit, passage, leg, departure) { return not keeps(limit, passage, leg, departure) }
+
+  match limit {
+    :under_keel => leg.tide.covers(from, to)
+      and not clears_without_squat(keel_margin(passage, leg), passage, leg, from, to)
+    :tugs => not tugs_suffice_without_current(leg.tugs, passage, leg)
+    :overhead | :current => false
+  }
+}
+
+// Whether each table that this limit needs reaches far enough.
+pub spec fn can_judge(limit: Limit, passage: Passage, leg: Leg, departure: Int) -> Bool {
+  match limit {
+    :under_keel => has_data(passage, leg, departure)
+    :overhead => reaches(:tide, passage, leg, departure)
+    :current | :tugs => reaches(:current, passage, leg, departure)
+  }
+}
+
 pub spec fn is_shown_unsafe(passage: Passage, leg: Leg, departure: Int) -> Bool {
-  has_data(passage, leg, departure) and not is_safe(passage, leg, departure)
+  any limit: Limit { is_shown_broken(limit, passage, leg, departure) }
 }
 
 pub spec fn stays_afloat(passage: Passage, leg: Leg, from: Int, to: Int) -> Bool {
@@ -84,6 +107,10 @@ pub spec fn floats_with(
     and leg.squat.covers(0, speed)
     and leg.squat.stays_below(0, speed, squat)
     and leg.tide.stays_above(from, to, passage.ship.draft_cm + squat + cm - leg.stretch.depth_cm)
+}
+
+pub spec fn clears_without_squat(cm: Int, passage: Passage, leg: Leg, from: Int, to: Int) -> Bool {
+  leg.tide.stays_above(from, to, passage.ship.draft_cm + cm - leg.stretch.depth_cm)
 }
 
 // Whether the current is always within `speed` of each of the ship's speeds over the ground.
@@ -122,11 +149,22 @@ pub spec fn tugs_suffice(tugs: Int, passage: Passage, leg: Leg, from: Int, to: I
   }
 }
 
+// Whether there are enough tugs for the rules that name no current.
+pub spec fn tugs_suffice_without_current(tugs: Int, passage: Passage, leg: Leg) -> Bool {
+  every rule in leg.stretch.tug_rules {
+    tugs >= rule.tugs or rule.current_over_knots is not none or is_too_small_for(rule, passage)
+  }
+}
+
 // The ship stays within one of the rule's thresholds.
 spec fn is_exempt(rule: TugRule, passage: Passage, leg: Leg, from: Int, to: Int) -> Bool {
+  is_too_small_for(rule, passage)
+    or (rule.current_over_knots is some(knots) and current_is_within(knots.units, leg, from, to))
+}
+
+spec fn is_too_small_for(rule: TugRule, passage: Passage) -> Bool {
   (rule.length_over_m is some(length) and passage.ship.length_m <= length)
     or (rule.draft_over_cm is some(draft) and passage.ship.draft_cm <= draft)
-    or (rule.current_over_knots is some(knots) and current_is_within(knots.units, leg, from, to))
 }
 
 pub spec fn current_is_within(limit: Int, leg: Leg, from: Int, to: Int) -> Bool {
