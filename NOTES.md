@@ -20,11 +20,7 @@ SPEC.md is silent on these. Each says what the program does today.
    its speed in, and sinks further. In the example, the Narrows' squat is 79 cm at the planned 8
    knots, and 150 cm at the 11 that the ship arrives with. Each stretch could instead be judged at
    the speed of the one before it too, which would refuse more.
-7. **Should a stretch that lacks one table be held to the limits that the others show?** It isn't.
-   If the ship is too fast for its squat table below a bridge that's far too low, the refusal only
-   says "data is missing", and the tightest point is somewhere else, perhaps with room to spare.
-   The ship is never cleared, but the report could give both reasons.
-8. **Are departures planned to the minute?** Yes, and a window says nothing about the seconds between
+7. **Are departures planned to the minute?** Yes, and a window says nothing about the seconds between
    its minutes. A ship that's in a stretch for less than a minute can meet a brief dip in the tide
    that it would miss on the minute before and the minute after.
 
@@ -32,11 +28,12 @@ SPEC.md is silent on these. Each says what the program does today.
 1. A cleared ship keeps the port's margin under its keel and below every bridge, from when its bow
    enters a stretch until its stern leaves it.
 2. A cleared ship never meets more current than a stretch allows, and never has too few tugs.
-3. A passage that runs beyond the tide, current or squat tables is never cleared.
+3. A passage that runs beyond the tide, current or squat tables is never cleared or offered.
 4. Rounding never works in the ship's favor.
 5. Every departure time that's offered would be cleared, and none that would be is left out.
-6. No measured point of the passage is tighter than the one reported as the tightest.
+6. No keel or bridge clearance in the report's table is tighter than the one reported as the tightest.
 7. A figure given as unknown is never taken for no limit.
+8. A limit is reported broken only if it would stay broken whatever the missing tables said.
 
 ## Other rules
 - A plan covers the whole channel, in either direction. At departure the bow is at the start of the
@@ -49,8 +46,11 @@ SPEC.md is silent on these. Each says what the program does today.
   never credited to the clearance below it.
 - Squat is the most that the table gives at any speed up to the greatest through the water.
 - A tide or current table only has to cover the time that the ship is in a stretch that uses it.
-- A refusal says "a limit is broken" if any stretch that has all of its data breaks one, and
-  otherwise "data is missing", which doesn't promise that more data would clear the passage.
-- The tightest point is the keel or bridge clearance with the fewest centimeters to spare over its
-  margin. Ties go to the stretch sailed first, then the keel, then the earliest reading or end of
-  the ship's stay. Stretches that lack data aren't measured, so they're left out.
+- A refusal says "a limit is broken" if any stretch is shown to break one, and otherwise "data is
+  missing", which doesn't promise that more data would clear the passage.
+- A stretch's reasons come in this order: keel, bridge, current, tugs, and then each table that
+  falls short: tide, current, squat. The squat table is only blamed when the current is known.
+- The tightest point is the keel or bridge clearance in the table with the fewest centimeters to
+  spare over its margin. Ties go to the stretch sailed first, then the keel, then the earliest
+  reading or end of the ship's stay. If any table falls short, it's labeled "Tightest point that
+  could be measured", and with no clearance in the table it's "unknown".

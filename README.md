@@ -30,6 +30,20 @@ Of the departures from 2027-01-08T02:00:00+01:00 to 2027-01-09T02:00:00+01:00, t
 side of it for ones that would pass (12 by default). The exit code is 0 if the passage is cleared, 1
 if it isn't, 2 for bad input, and 3 if the report couldn't be written.
 
+### When a table falls short
+
+A table that covers only part of the ship's stay in a stretch counts as missing, and the passage is
+refused. The stretch is still held to every limit that its other tables can judge. The report shows
+each figure that's known and `?` for the rest, and a stretch with no bridge always has `-` there.
+
+| Figure | Needs | Without that |
+|-|-|-|
+| Lowest tide, bridge | The tide | Not judged |
+| Water speed, current | The current | Not judged |
+| Tugs | The current | The rules that name no current apply, and the reason begins "at least" |
+| Squat | The current and the squat table | See the keel |
+| Keel | All three | With the tide known, it's broken if it's short "even without squat". That figure flatters the ship, so it's never in the table or the tightest point |
+
 ## The inputs
 
 Each is a JSON file like those in [example/](example). Heights are whole centimeters, meters and
@@ -75,6 +89,10 @@ pub fn assess(channel: [u8], tables: [u8], ship: [u8], plan: [u8]) -> (Judgment,
 Always read the inputs with those four functions. The command does, so they refuse just what it
 refuses, with a `json.Error` that says where and why. `Passage.new` then fails with a `Mismatch` if
 the inputs' names don't agree.
+
+A `Judgment` has a `Finding` for each stretch, with the same figures and reasons as the report. Ask it
+`breaks(limit)` and `lacks(table)`. A limit that isn't broken may just be unknown, so only the verdict
+or `is_clear()` says that the ship is safe.
 
 A `Passage` can't be changed. To try another ship or plan, make a new one.
 

@@ -76,7 +76,8 @@ pub type Tightest = judgment.Tightest
 pub type Side = judgment.Side
 pub type Finding = limits.Finding
 pub type Table = limits.Table
-pub type Measurements = limits.Measurements
+pub type TideFigures = limits.TideFigures
+pub type CurrentFigures = limits.CurrentFigures
 pub type Clearance = limits.Clearance
 pub type Limit = limits.Limit
 pub type Window = windows.Window

@@ -3,72 +3,51 @@
 // Each `every` says that a figure is the exact value rounded toward caution: a bound holds of the
 // unrounded curves if, and only if, it holds of the figure.
 import ./curve { Value }
-import ./limits { Gap, Measurements }
+import ./limits { CurrentFigures, Finding, Gap, TideFigures }
 import ./passage { Leg, Passage }
 import ./safety
 import ./units { Tugs }
 
-pub spec fn are_true(measured: Measurements, passage: Passage, leg: Leg, departure: Int) -> Bool {
+// Each figure is there just when the tables that it needs reach far enough.
+pub spec fn are_true(finding: Finding, passage: Passage, leg: Leg, departure: Int) -> Bool {
   from = departure + leg.occupancy.enters
   to = departure + leg.occupancy.leaves
 
-  has_true_conditions(measured, passage, leg, from, to)
-    and has_true_keel(measured, passage, leg, from, to)
-    and has_true_overhead(measured, passage, leg, from, to)
-    and has_true_tugs(measured, passage, leg, from, to)
+  (finding.tide is not none) == leg.tide.covers(from, to)
+    and (finding.current is not none) == leg.current.covers(from, to)
+    and (finding.under_keel is not none) == safety.has_data(passage, leg, departure)
+    and (if finding.tide is some(tide) { is_true_tide(tide, passage, leg, from, to) })
+    and (if finding.current is some(current) { is_true_current(current, passage, leg, from, to) })
+    and has_true_keel(finding, passage, leg, from, to)
+    and has_true_tugs(finding, passage, leg, from, to)
+    and finding.max_current == leg.stretch.max_current_knots
 }
 
-spec fn has_true_conditions(
-  measured: Measurements,
+pub spec fn is_true_tide(
+  tide: TideFigures,
   passage: Passage,
   leg: Leg,
   from: Int,
   to: Int,
 ) -> Bool {
-  speed = measured.water_speed.units
+  keel = tide.keel_without_squat
 
-  (every cm: Int {
-    leg.tide.stays_above(from, to, cm) == (cm <= measured.lowest_tide_cm)
-  })
-    and (every most: Int {
-      safety.water_speed_is_within(most, passage, leg, from, to) == (most >= speed)
-    })
-    and (every cm: Int {
-      leg.squat.stays_below(0, speed, cm) == (cm >= measured.squat_cm)
-    })
-    and (every most: Value {
-      safety.current_is_within(most, leg, from, to) == (most >= measured.current.units)
-    })
-    and measured.max_current == leg.stretch.max_current_knots
-}
-
-spec fn has_true_keel(
-  measured: Measurements,
-  passage: Passage,
-  leg: Leg,
-  from: Int,
-  to: Int,
-) -> Bool {
-  keel = measured.under_keel
-  at_rest_cm = leg.stretch.depth_cm + measured.lowest_tide_cm - passage.ship.draft_cm
-
-  (every cm: Gap {
-    safety.keel_clears(cm, passage, leg, from, to) == (cm <= keel.actual_cm)
-  })
-    and keel.actual_cm == at_rest_cm - measured.squat_cm
+  (every cm: Int { leg.tide.stays_above(from, to, cm) == (cm <= tide.lowest_cm) })
+    and keel.actual_cm == leg.stretch.depth_cm + tide.lowest_cm - passage.ship.draft_cm
     and keel.required_cm == safety.keel_margin(passage, leg)
-    and leg.tide.dips_to(from, to, keel.at, measured.lowest_tide_cm)
+    and leg.tide.dips_to(from, to, keel.at, tide.lowest_cm)
+    and has_true_overhead(tide, passage, leg, from, to)
 }
 
 spec fn has_true_overhead(
-  measured: Measurements,
+  tide: TideFigures,
   passage: Passage,
   leg: Leg,
   from: Int,
   to: Int,
 ) -> Bool {
-  height = leg.stretch.bridge_height_cm else return measured.overhead is none
-  overhead = measured.overhead else return false
+  height = leg.stretch.bridge_height_cm else return tide.overhead is none
+  overhead = tide.overhead else return false
 
   (every cm: Gap {
     safety.mast_clears(cm, passage, leg, from, to) == (cm <= overhead.actual_cm)
@@ -82,14 +61,47 @@ spec fn has_true_overhead(
     )
 }
 
-spec fn has_true_tugs(
-  measured: Measurements,
+pub spec fn is_true_current(
+  current: CurrentFigures,
   passage: Passage,
   leg: Leg,
   from: Int,
   to: Int,
 ) -> Bool {
-  measured.tugs == leg.tugs and every tugs: Tugs {
-    safety.tugs_suffice(tugs, passage, leg, from, to) == (tugs >= measured.tugs_needed)
+  speed = current.water_speed.units
+
+  (every most: Value {
+    safety.current_is_within(most, leg, from, to) == (most >= current.strongest.units)
+  })
+    and (every most: Int {
+      safety.water_speed_is_within(most, passage, leg, from, to) == (most >= speed)
+    })
+    and (current.squat_cm is not none) == leg.squat.covers(0, speed)
+    and if current.squat_cm is some(squat_cm) {
+      every cm: Int { leg.squat.stays_below(0, speed, cm) == (cm >= squat_cm) }
+    }
+}
+
+spec fn has_true_keel(finding: Finding, passage: Passage, leg: Leg, from: Int, to: Int) -> Bool {
+  keel = finding.under_keel else return true
+  at_rest = finding.tide?.keel_without_squat else return false
+  squat_cm = finding.current?.squat_cm else return false
+
+  (every cm: Gap {
+    safety.keel_clears(cm, passage, leg, from, to) == (cm <= keel.actual_cm)
+  })
+    and keel.actual_cm == at_rest.actual_cm - squat_cm
+    and keel.required_cm == at_rest.required_cm
+    and keel.at == at_rest.at
+}
+
+spec fn has_true_tugs(finding: Finding, passage: Passage, leg: Leg, from: Int, to: Int) -> Bool {
+  finding.tugs == leg.tugs and every tugs: Tugs {
+    (tugs >= finding.least_tugs_needed)
+      == if leg.current.covers(from, to) {
+        safety.tugs_suffice(tugs, passage, leg, from, to)
+      } else {
+        safety.tugs_suffice_without_current(tugs, passage, leg)
+      }
   }
 }

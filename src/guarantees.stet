@@ -11,7 +11,7 @@ import ./forecast { CurrentTable, TideTable }
 import ./inputs { Inputs }
 import ./instant { Seconds }
 import ./judgment { judge }
-import ./limits { Measurements }
+import ./limits { CurrentFigures, Finding }
 import ./motion
 import ./passage { Leg, Passage }
 import ./safety
@@ -36,11 +36,10 @@ pub proof fn a_cleared_ship_is_safe(inputs: Inputs, departure: Seconds, situatio
       if judge(passage, departure) returns judgment and judgment.verdict is :cleared {
         leg = passage.legs[situation.leg]
         prove safety.is_safe(passage, leg, departure)
-        if judgment.findings[situation.leg] is :measured(measured) {
-          figures_bound_conditions(inputs, passage, departure, situation, measured)
-          if conditions(situation, inputs) is some(real) {
-            limits_are_kept(inputs, passage, leg, departure, measured, real)
-          }
+        finding = judgment.findings[situation.leg]
+        figures_bound_conditions(inputs, passage, departure, situation, finding)
+        if conditions(situation, inputs) is some(real) {
+          limits_are_kept(inputs, passage, leg, departure, finding, real)
         }
       }
     }
@@ -53,14 +52,21 @@ pub proof fn no_figure_flatters(inputs: Inputs, departure: Seconds, situation: S
   require arises(situation, inputs, departure)
   claim if Passage.new(inputs.channel, inputs.forecast, inputs.ship, inputs.plan) returns passage {
     if judge(passage, departure) returns judgment
-        and judgment.findings[situation.leg] is :measured(measured) {
-      conditions(situation, inputs) is some(real) and is_no_worse(real, measured)
+        and judgment.findings[situation.leg].under_keel is not none {
+      conditions(situation, inputs) is some(real)
+        and is_no_worse(real, judgment.findings[situation.leg])
     }
   } by {
     if Passage.new(inputs.channel, inputs.forecast, inputs.ship, inputs.plan) returns passage {
       if judge(passage, departure) returns judgment
-          and judgment.findings[situation.leg] is :measured(measured) {
-        figures_bound_conditions(inputs, passage, departure, situation, measured)
+          and judgment.findings[situation.leg].under_keel is not none {
+        figures_bound_conditions(
+          inputs,
+          passage,
+          departure,
+          situation,
+          judgment.findings[situation.leg],
+        )
       }
     }
   }
@@ -168,10 +174,10 @@ pub spec fn keeps_limits(real: Conditions, inputs: Inputs, stretch: Stretch) -> 
     }
 }
 
-pub spec fn is_no_worse(real: Conditions, measured: Measurements) -> Bool {
-  real.under_keel.is_at_least(measured.under_keel.actual_cm)
-    and real.current.abs().is_at_most(measured.current.units)
+pub spec fn is_no_worse(real: Conditions, finding: Finding) -> Bool {
+  (finding.under_keel is some(keel) and real.under_keel.is_at_least(keel.actual_cm))
+    and (finding.current is some(met) and real.current.abs().is_at_most(met.strongest.units))
     and if real.overhead is some(room) {
-      measured.overhead is some(overhead) and room.is_at_least(overhead.actual_cm)
+      finding.tide?.overhead is some(overhead) and room.is_at_least(overhead.actual_cm)
     }
 }

@@ -4,8 +4,7 @@ import ./limits { Clearance, Finding, Gap, measure }
 import ./passage { Passage }
 import ./safety
 
-// A passage that breaks a limit in one stretch and lacks data in another is `breaks_limits`, since
-// more data can't help. A stretch that lacks data isn't held to any limit.
+// A passage that breaks a limit and also lacks data is `breaks_limits`, since more data can't help.
 pub type Verdict = cleared | breaks_limits | lacks_data
 
 // There's one finding for each leg of the passage.
@@ -46,16 +45,13 @@ pub fn judge(passage: Passage, departure: Seconds) -> Judgment {
   claim every finding in result.findings { is_no_tighter(finding, result.tightest) }
   claim if result.tightest is some(point) { is_first(result.findings, point) }
 
-  // So what it has to spare is just what the ship really has, in the stretches with data.
+  // So what it has to spare is just what the ship really has, wherever the tables can say.
   claim (result.tightest is not none)
-    == any leg in passage.legs { safety.has_data(passage, leg, departure) }
+    == any leg in passage.legs { safety.has_a_clearance(passage, leg, departure) }
   claim if result.tightest is some(point) {
     every cm: Gap {
-      (cm <= point.clearance.spare_cm()) == every leg in passage.legs {
-        if safety.has_data(passage, leg, departure) {
-          safety.has_to_spare(cm, passage, leg, departure)
-        }
-      }
+      (cm <= point.clearance.spare_cm())
+        == every leg in passage.legs { safety.has_to_spare(cm, passage, leg, departure) }
     }
   }
 
@@ -66,7 +62,7 @@ pub fn judge(passage: Passage, departure: Seconds) -> Judgment {
 fn verdict(findings: [Finding]) -> Verdict {
   if findings.all(finding => finding.is_clear()) {
     :cleared
-  } else if findings.any(finding => finding is :measured(_) and not finding.is_clear()) {
+  } else if findings.any(finding => finding.breaks_a_limit()) {
     :breaks_limits
   } else {
     :lacks_data
@@ -74,10 +70,9 @@ fn verdict(findings: [Finding]) -> Verdict {
 }
 
 fn clearance_on(side: Side, finding: Finding) -> Clearance? {
-  :measured(measured) = finding else return none
   match side {
-    :under_keel => measured.under_keel
-    :overhead => measured.overhead
+    :under_keel => finding.under_keel
+    :overhead => finding.tide?.overhead
   }
 }
 
@@ -102,30 +97,24 @@ fn tightest(findings: [Finding]) -> Tightest? {
 spec fn is_among(findings: [Finding], tightest: Tightest?) -> Bool {
   point = tightest else return true
   finding = findings.get(point.leg) else return false
-  :measured(measured) = finding else return false
   match point.side {
-    :under_keel => measured.under_keel == point.clearance
-    :overhead => measured.overhead == point.clearance
+    :under_keel => finding.under_keel == point.clearance
+    :overhead => finding.tide?.overhead == point.clearance
   }
 }
 
 spec fn is_no_tighter(finding: Finding, tightest: Tightest?) -> Bool {
-  :measured(measured) = finding else return true
-  point = tightest else return false
-  least = point.clearance.spare_cm()
-  measured.under_keel.spare_cm() >= least
-    and if measured.overhead is some(overhead) { overhead.spare_cm() >= least }
+  point = tightest else return finding.under_keel is none and finding.tide?.overhead is none
+  finding.has_to_spare(point.clearance.spare_cm())
 }
 
 // Whether every clearance that comes before `point` has more to spare.
 spec fn is_first(findings: [Finding], point: Tightest) -> Bool {
   least = point.clearance.spare_cm()
   every leg, finding in findings {
-    if finding is :measured(measured) {
-      (if leg < point.leg { measured.has_to_spare(least + 1) })
-        and if leg == point.leg and point.side is :overhead {
-          measured.under_keel.spare_cm() > least
-        }
-    }
+    (if leg < point.leg { finding.has_to_spare(least + 1) })
+      and if leg == point.leg and point.side is :overhead and finding.under_keel is some(keel) {
+        keel.spare_cm() > least
+      }
   }
 }

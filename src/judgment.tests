@@ -56,15 +56,25 @@ test "a broken limit is reported ahead of missing data" {
   expect sample.judgment().verdict == :breaks_limits
 }
 
-test "a stretch that lacks one table isn't held to the limits that the others would show" {
+test "a stretch that lacks one table is held to the limits that the others show" {
   var sample = Sample.new()
   sample.set_tide([0, 0, 301, 0, 0])
   sample.set_current([0, 0, 0])
-  expect sample.judgment().verdict == :lacks_data
-  expect sample.judgment().findings[1] == :beyond(:current)
+  expect sample.judgment().verdict == :breaks_limits
+  expect sample.judgment().findings[1].lacks(:current)
+  expect sample.judgment().tightest == point(1, :overhead, 199, 200, 720)
+}
+
+test "a keel without its squat is never the tightest point, however short it is" {
+  var sample = Sample.new()
+  sample.set_tide([-900, 0, 0, 0, 0])
+  sample.set_current([0, 0])
+  expect sample.judgment().verdict == :breaks_limits
+  expect sample.judgment().tightest == point(1, :overhead, 500, 200, 360)
 }
 
 test "with nothing measured, there's no tightest point" {
-  expect Sample.new().judgment(each(-100_000, 253_402_300_799))
-    == Judgment { verdict: :lacks_data, findings: [:beyond(:tide), :beyond(:tide)], tightest: none }
+  judgment = Sample.new().judgment(each(-100_000, 253_402_300_799))
+  expect judgment.verdict == :lacks_data and judgment.tightest is none
+  expect judgment.findings.map(finding => finding.lacks(:tide)) == [true, true]
 }

@@ -9,23 +9,32 @@ import ./passage { Leg, Passage }
 import ./plan { Direction }
 import ./safety
 import ./timetable { Occupancy }
-import ./units { Knots, Tugs }
+import ./units { Centimeters, Knots, Level, Tugs }
 
-// `beyond` names a table that doesn't reach far enough to measure the ship.
-pub type Finding = measured(Measurements) | beyond(Table)
-pub type Table = tide | current | squat
-
-pub data Measurements {
-  lowest_tide_cm: Int,
-  water_speed: WaterSpeed,
-  squat_cm: Int,
-  under_keel: Clearance,
-  overhead: Clearance?,  // none if there's no bridge
-  current: Knots,        // the strongest, in either direction
-  max_current: Knots?,
+// What the tables show of the ship in one stretch. A table that misses any of the ship's stay gives
+// no figures, and takes none away from the other tables.
+pub data Finding {
+  tide: TideFigures?,        // none if the tide table falls short
+  current: CurrentFigures?,  // none if the current table does
+  under_keel: Clearance?,    // none if any table does
+  max_current: Knots?,       // none if there's no limit
   tugs: Tugs,
-  tugs_needed: Tugs,
+  least_tugs_needed: Tugs,  // exact with the current, and otherwise by the rules that name none
 }
+
+pub data TideFigures {
+  lowest_cm: Level,
+  keel_without_squat: Clearance,  // flatters the ship, so it can only show that the limit is broken
+  overhead: Clearance?,           // none if there's no bridge
+}
+
+pub data CurrentFigures {
+  strongest: Knots,  // in either direction
+  water_speed: WaterSpeed,
+  squat_cm: Centimeters?,  // none if the squat table falls short of that speed
+}
+
+pub type Table = tide | current | squat
 
 // The greatest speed through the water, in knots. At most, it's a ship's speed plus a current's.
 pub type WaterSpeed = Decimal(2) where 0 <= it <= 20_000
@@ -41,60 +50,88 @@ pub fn Clearance.spare_cm(self) -> Int { @actual_cm - @required_cm }
 
 pub type Limit = under_keel | overhead | current | tugs
 
-pub fn Measurements.breaks(self, limit: Limit) -> Bool {
+// Whether the figures that are known show this limit to be broken. One that isn't may still be
+// unknown, so ask `is_clear` whether the ship is safe.
+pub fn Finding.breaks(self, limit: Limit) -> Bool {
   match limit {
-    :under_keel => @under_keel.spare_cm() < 0
-    :overhead => @overhead is some(overhead) and overhead.spare_cm() < 0
-    :current => @max_current is some(most) and @current > most
-    :tugs => @tugs < @tugs_needed
+    :under_keel => is_short(@under_keel else @tide?.keel_without_squat)
+    :overhead => is_short(@tide?.overhead)
+    :current => @current is some(met) and @max_current is some(most) and met.strongest > most
+    :tugs => @tugs < @least_tugs_needed
   }
 }
 
-pub spec fn Measurements.has_to_spare(self, cm: Int) -> Bool {
-  @under_keel.actual_cm - @under_keel.required_cm >= cm
-    and if @overhead is some(overhead) { overhead.actual_cm - overhead.required_cm >= cm }
+fn is_short(clearance: Clearance?) -> Bool { clearance is some(known) and known.spare_cm() < 0 }
+
+// Whether this table falls short. Without the current, there's no speed to ask the squat table for.
+pub fn Finding.lacks(self, table: Table) -> Bool {
+  match table {
+    :tide => @tide is none
+    :current => @current is none
+    :squat => @current is some(met) and met.squat_cm is none
+  }
 }
 
-pub fn Finding.is_clear(self) -> Bool {
-  self is :measured(measured) and not Limit.all.any(limit => measured.breaks(limit))
+pub fn Finding.breaks_a_limit(self) -> Bool { Limit.all.any(limit => @breaks(limit)) }
+
+pub fn Finding.lacks_data(self) -> Bool { Table.all.any(table => @lacks(table)) }
+
+pub fn Finding.is_clear(self) -> Bool { not @lacks_data() and not @breaks_a_limit() }
+
+pub spec fn Finding.has_to_spare(self, cm: Int) -> Bool {
+  (if @under_keel is some(keel) { keel.actual_cm - keel.required_cm >= cm })
+    and if @tide?.overhead is some(overhead) { overhead.actual_cm - overhead.required_cm >= cm }
 }
 
 pub fn measure(passage: Passage, leg: Leg, departure: Seconds) -> Finding {
   claim result.is_clear() == safety.is_safe(passage, leg, departure)
   claim if result.is_clear() { safety.touches_nothing(passage, leg, departure) }
 
-  // The reason for a refusal is true: a table falls short, or just these limits are broken.
-  claim (result is :measured(_)) == safety.has_data(passage, leg, departure)
-  claim if result is :beyond(table) { not safety.reaches(table, passage, leg, departure) }
-  claim if result is :measured(measured) {
-    every limit: Limit {
-      measured.breaks(limit) == not safety.keeps(limit, passage, leg, departure)
-    }
+  // The reasons for a refusal are true and complete: just these tables fall short, and the others
+  // show just these limits to be broken.
+  claim result.lacks_data() == not safety.has_data(passage, leg, departure)
+  claim every table: Table {
+    result.lacks(table) == safety.is_to_blame(table, passage, leg, departure)
   }
 
-  // Each figure is the exact one, rounded toward caution and no further.
-  claim if result is :measured(measured) { figures.are_true(measured, passage, leg, departure) }
-  claim if result is :measured(measured) {
-    every cm: Gap {
-      measured.has_to_spare(cm) == safety.has_to_spare(cm, passage, leg, departure)
-    }
+  claim result.breaks_a_limit() == safety.is_shown_unsafe(passage, leg, departure)
+  claim every limit: Limit {
+    result.breaks(limit) == safety.is_shown_broken(limit, passage, leg, departure)
+  }
+
+  // Each figure is given just when its tables reach, and is the exact one, rounded toward caution
+  // and no further.
+  claim figures.are_true(result, passage, leg, departure)
+  claim every cm: Gap {
+    result.has_to_spare(cm) == safety.has_to_spare(cm, passage, leg, departure)
   }
 
   from = departure + leg.occupancy.enters
   to = departure + leg.occupancy.leaves
-  tide = leg.tide.extremes(from, to) else return :beyond(:tide)
-  flow = leg.current.extremes(from, to) else return :beyond(:current)
-  water_speed = greatest_water_speed(leg.occupancy, passage.direction, flow)
-  proof water_speed_is_least(passage, leg, from, to, flow, water_speed)
-  squat = leg.squat.extremes(0, water_speed) else return :beyond(:squat)
-  current = Knots.units(max(flow.highest.y, -flow.lowest.y))
+  tide = measure_tide(passage, leg, from, to)
+  current = measure_current(passage, leg, from, to)
 
-  measured = Measurements {
-    lowest_tide_cm: tide.lowest.y,
-    water_speed: WaterSpeed.units(water_speed),
-    squat_cm: squat.highest.y,
-    under_keel: Clearance {
-      actual_cm: leg.stretch.depth_cm + tide.lowest.y - passage.ship.draft_cm - squat.highest.y,
+  Finding {
+    tide,
+    current,
+    under_keel: with_squat(tide?.keel_without_squat, current?.squat_cm),
+    max_current: leg.stretch.max_current_knots,
+    tugs: leg.tugs,
+    // Slack water exceeds no threshold, so it leaves just the rules that name no current.
+    least_tugs_needed: leg.stretch.tugs_needed(passage.ship, current?.strongest else 0),
+  }
+}
+
+fn measure_tide(passage: Passage, leg: Leg, from: Int, to: Int) -> TideFigures? {
+  require from <= to
+  claim (result is not none) == leg.tide.covers(from, to)
+  claim if result is some(tide) { figures.is_true_tide(tide, passage, leg, from, to) }
+
+  tide = try leg.tide.extremes(from, to)
+  TideFigures {
+    lowest_cm: tide.lowest.y,
+    keel_without_squat: Clearance {
+      actual_cm: leg.stretch.depth_cm + tide.lowest.y - passage.ship.draft_cm,
       required_cm: leg.margins.under_keel(passage.ship.draft_cm),
       at: tide.lowest.x,
     },
@@ -104,14 +141,27 @@ pub fn measure(passage: Passage, leg: Leg, departure: Seconds) -> Finding {
       required_cm: leg.margins.overhead_cm,
       at: tide.highest.x,
     }),
-    current,
-    max_current: leg.stretch.max_current_knots,
-    tugs: leg.tugs,
-    tugs_needed: leg.stretch.tugs_needed(passage.ship, current),
   }
+}
 
-  proof keel_is_exact(passage, leg, from, to, tide, water_speed, squat)
-  :measured(measured)
+fn measure_current(passage: Passage, leg: Leg, from: Int, to: Int) -> CurrentFigures? {
+  require from <= to
+  claim (result is not none) == leg.current.covers(from, to)
+  claim if result is some(current) { figures.is_true_current(current, passage, leg, from, to) }
+
+  flow = try leg.current.extremes(from, to)
+  water_speed = greatest_water_speed(leg.occupancy, passage.direction, flow)
+  proof water_speed_is_least(passage, leg, from, to, flow, water_speed)
+  CurrentFigures {
+    strongest: Knots.units(max(flow.highest.y, -flow.lowest.y)),
+    water_speed: WaterSpeed.units(water_speed),
+    squat_cm: leg.squat.extremes(0, water_speed).map(squat => squat.highest.y),
+  }
+}
+
+fn with_squat(keel: Clearance?, squat_cm: Centimeters?) -> Clearance? {
+  at_rest = try keel
+  Clearance { ..at_rest, actual_cm: at_rest.actual_cm - (try squat_cm) }
 }
 
 // In hundredths of a knot. A current from astern that outruns the ship counts too.

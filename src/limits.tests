@@ -10,15 +10,16 @@ fn Sample.finding(self, leg: Size, departure: Seconds = 0) -> Finding {
   measure(passage, passage.legs[leg], departure)
 }
 
-fn Sample.measured(self, leg: Size) -> Measurements {
-  :measured(measured) = @finding(leg) else panic("the tables cover it")
-  measured
+fn Sample.broken(self, leg: Size) -> List<Limit> {
+  finding = @finding(leg)
+  broken = Limit.all.filter(limit => finding.breaks(limit))
+  expect finding.is_clear() == (broken == [] and @short(leg) == [])
+  broken
 }
 
-fn Sample.broken(self, leg: Size) -> List<Limit> {
-  measured = @measured(leg)
-  expect @finding(leg).is_clear() == Limit.all.all(limit => not measured.breaks(limit))
-  Limit.all.filter(limit => measured.breaks(limit))
+fn Sample.short(self, leg: Size, departure: Seconds = 0) -> List<Table> {
+  finding = @finding(leg, departure)
+  Table.all.filter(table => finding.lacks(table))
 }
 
 test "a margin that's met exactly is enough, and a centimeter less isn't" {
@@ -34,34 +35,37 @@ test "the tide counts until the stern has left" {
 
   // The bow leaves the bar at 360 seconds, and the stern at 432, when the tide is at -100.2 cm.
   sample.set_tide([0, 0, -501, 0, 0])
-  expect sample.measured(bar).under_keel == Clearance { actual_cm: 99, required_cm: 100, at: 432 }
+  expect sample.finding(bar).under_keel == Clearance { actual_cm: 99, required_cm: 100, at: 432 }
 }
 
 test "a high water in the middle of a stretch counts against its bridge" {
   var sample = Sample.new()
   sample.set_tide([0, 0, 310, 0, 0])
-  expect sample.measured(reach).overhead == Clearance { actual_cm: 190, required_cm: 200, at: 720 }
+  expect sample.finding(reach).tide?.overhead
+    == Clearance { actual_cm: 190, required_cm: 200, at: 720 }
 }
 
 test "a current from ahead deepens the squat, and one from astern eases it" {
   var sample = Sample.new()
   sample.set_current([1, 1, 1, 1, 1])
-  expect sample.measured(bar).water_speed == 9 and sample.measured(bar).squat_cm == 85
+  expect sample.finding(bar).current?.water_speed == 9
+  expect sample.finding(bar).current?.squat_cm == 85
 
   sample.plan.direction = :outbound
-  expect sample.measured(1).water_speed == 11 and sample.measured(1).squat_cm == 125
+  expect sample.finding(1).current?.water_speed == 11
+  expect sample.finding(1).current?.squat_cm == 125
 }
 
 test "a ship that's outrun by the current still squats" {
   var sample = Sample.new()
   sample.set_current([11, 11, 11, 11, 11])
-  expect sample.measured(reach).water_speed == 6
+  expect sample.finding(reach).current?.water_speed == 6
 }
 
 test "speeding up with the stern still in a stretch deepens the squat there" {
   var sample = Sample.new()
   sample.plan.direction = :outbound
-  expect sample.measured(0).squat_cm == 100
+  expect sample.finding(0).current?.squat_cm == 100
 }
 
 test "a current limit holds in both directions" {
@@ -87,15 +91,47 @@ test "a stronger current can call for more tugs than are planned" {
 
 test "one second beyond the tide table is too far" {
   sample = Sample.new()
-  expect sample.finding(bar, -1) == :beyond(:tide)
+  expect sample.short(bar, -1) == [:tide, :current]
   expect sample.finding(reach, 1440 - 1152).is_clear()
-  expect sample.finding(reach, 1440 - 1151) == :beyond(:tide)
+  expect sample.short(reach, 1440 - 1151) == [:tide, :current]
   expect not sample.finding(reach, 1440 - 1151).is_clear()
 }
 
 test "the current and squat tables aren't extended either" {
   var sample = Sample.new()
   sample.set_current([-2.01, 0, 0, 0])
-  expect sample.finding(bar) == :beyond(:squat)
-  expect sample.finding(reach) == :beyond(:current)
+  expect sample.short(bar) == [:squat]
+  expect sample.short(reach) == [:current]
+}
+
+test "without its squat, a keel is broken only if it's short at rest" {
+  var sample = Sample.new()
+  (flows, short): (List<Flow>, Table) = each(([0, 0], :current), ([-2.01, 0, 0], :squat))
+  sample.set_current(flows)
+  sample.set_tide([-200, 0, 0])
+  expect sample.short(bar) == [short] and sample.broken(bar) == []
+  sample.set_tide([-201, 0, 0])
+  expect sample.short(bar) == [short] and sample.broken(bar) == [:under_keel]
+  expect sample.finding(bar).under_keel is none
+}
+
+test "without the current, a tug rule that names one doesn't apply, even at 0 knots" {
+  var sample = Sample.new()
+  sample.set_current([3, 3])
+  sample.channel.stretches[reach].tug_rules = [
+    TugRule { tugs: 1, draft_over_cm: 999 },
+    TugRule { tugs: 2, draft_over_cm: 1000 },
+    TugRule { tugs: 3, current_over_knots: 0 },
+  ]
+  expect sample.finding(reach).least_tugs_needed == 1 and sample.broken(reach) == []
+  sample.ship.draft_cm = 1001
+  expect sample.finding(reach).least_tugs_needed == 2 and sample.broken(reach) == [:tugs]
+}
+
+test "a table that covers only part of the stay shows nothing, however bad that part is" {
+  var sample = Sample.new()
+  sample.channel.stretches[reach].max_current_knots = 1
+  sample.set_tide([0, -900, 900, 0])
+  sample.set_current([0, 3, 3, 3])
+  expect sample.short(reach) == [:tide, :current] and sample.broken(reach) == []
 }

@@ -224,12 +224,19 @@ fn compare(seed: u64) -> List<Verdict> {
     judged = judgment.judge(passage, departure)
     expect judged.verdict == verdict
     expect judged.tightest.map(point => point.clearance.spare_cm()) == spare_cm
+    for i, finding in judged.findings {
+      expect Limit.all.filter(limit => finding.breaks(limit)) == outcomes[i].broken
+      expect Table.all.filter(table => finding.lacks(table)) == outcomes[i].short
+    }
+
     expect open.any(window => window.first <= departure <= window.last) == (verdict is :cleared)
     verdict
   })
 }
 
-test "verdicts, tightest points and windows match the model" (seed: u64) { _ = compare(seed) }
+test "verdicts, reasons, tightest points and windows match the model" (seed: u64) {
+  _ = compare(seed)
+}
 
 test "the model's samples reach every verdict" {
   var verdicts = List<Verdict>()

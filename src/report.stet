@@ -3,7 +3,7 @@ import printf
 import unicode
 import ./instant { Instant, Seconds }
 import ./judgment { Judgment, Side, Verdict }
-import ./limits { Clearance, Finding, Limit, Measurements, Table }
+import ./limits { Clearance, Finding, Limit, Table }
 import ./passage { Leg, Passage }
 import ./windows { Window }
 
@@ -42,32 +42,35 @@ pub fn judgment_text(passage: Passage, departure: Instant, judgment: Judgment) -
 }
 
 fn problems(finding: Finding, departure: Instant) -> List<Text> {
-  match finding {
-    :beyond(missing) => [shortfall(missing)]
-    :measured(measured) => Limit.all
-      .filter(limit => measured.breaks(limit))
-      .map(limit => breach(measured, limit, departure))
-  }
+  broken = Limit.all.filter(limit => finding.breaks(limit))
+  missing = Table.all.filter(table => finding.lacks(table))
+  broken.map(limit => breach(finding, limit, departure) else panic("a broken limit has figures"))
+    + missing.map(table => "{shortfall(table)}")
 }
 
-fn breach(measured: Measurements, limit: Limit, departure: Instant) -> Text {
+fn breach(finding: Finding, limit: Limit, departure: Instant) -> Text? {
   match limit {
-    :under_keel => clearance_text(:under_keel, measured.under_keel, departure)
-    :overhead => {
-      overhead = measured.overhead else panic("a limit that's broken exists")
-      clearance_text(:overhead, overhead, departure)
+    :under_keel if finding.under_keel is some(keel) => clearance_text(:under_keel, keel, departure)
+    :under_keel => {
+      keel = try finding.tide?.keel_without_squat
+      "{clearance_text(:under_keel, keel, departure)} even without squat"
     }
+    :overhead => clearance_text(:overhead, try finding.tide?.overhead, departure)
     :current => {
-      most = measured.max_current else panic("a limit that's broken exists")
-      "the current reaches {measured.current} kn, and the limit is {most} kn"
+      strongest = try finding.current?.strongest
+      "the current reaches {strongest} kn, and the limit is {try finding.max_current} kn"
     }
-    :tugs => "{measured.tugs_needed.with_noun("tug", "tugs")} needed, and {measured.tugs} planned"
+    :tugs => {
+      needed = finding.least_tugs_needed.with_noun("tug", "tugs")
+      text = "{needed} needed, and {finding.tugs} planned"
+      if finding.lacks(:current) { "at least {text}" } else { text }
+    }
   }
 }
 
 fn tightest_line(passage: Passage, departure: Instant, judgment: Judgment) -> Text {
   point = judgment.tightest else return "Tightest point: unknown"
-  is_partial = judgment.findings.any(finding => finding is :beyond(_))
+  is_partial = judgment.findings.any(finding => finding.lacks_data())
   label = if is_partial { "Tightest point that could be measured" } else { "Tightest point" }
   name = passage.legs[point.leg].stretch.name
   "{label}: {name}, {clearance_text(point.side, point.clearance, departure)}"
@@ -103,26 +106,25 @@ fn stretch_table(passage: Passage, departure: Instant, findings: [Finding]) -> T
 }
 
 fn stretch_row(leg: Leg, departure: Instant, finding: Finding) -> List<Text> {
-  times: List<Text> = [
+  has_bridge = leg.stretch.bridge_height_cm is not none
+  max_current = finding.max_current.map(most => most.text()) else "-"
+  [
     leg.stretch.name,
     clock(departure.seconds + leg.occupancy.enters, departure),
     clock(departure.seconds + leg.occupancy.leaves, departure),
+    finding.tide.map(tide => "{tide.lowest_cm}") else "?",
+    finding.current.map(current => "{current.water_speed}") else "?",
+    (finding.current?.squat_cm).map(cm => "{cm}") else "?",
+    clearance_cell(finding.under_keel),
+    if has_bridge { clearance_cell(finding.tide?.overhead) } else { "-" },
+    finding.current.map(current => "{current.strongest}/{max_current}") else "?",
+    if finding.lacks(:current) { "?" } else { "{finding.tugs}/{finding.least_tugs_needed}" },
   ]
-  :measured(measured) = finding else return times + List.filled_by(7, _ => "?")
-
-  figures: List<Text> = [
-    "{measured.lowest_tide_cm}",
-    "{measured.water_speed}",
-    "{measured.squat_cm}",
-    clearance_cell(measured.under_keel),
-    measured.overhead.map(clearance_cell) else "-",
-    "{measured.current}/{measured.max_current.map(most => most.text()) else "-"}",
-    "{measured.tugs}/{measured.tugs_needed}",
-  ]
-  times + figures
 }
 
-fn clearance_cell(clearance: Clearance) -> Text { "{clearance.actual_cm}/{clearance.required_cm}" }
+fn clearance_cell(clearance: Clearance?) -> Text {
+  clearance.map(known => "{known.actual_cm}/{known.required_cm}") else "?"
+}
 
 // A time of day, followed by the number of days if it's after the day of departure.
 fn clock(seconds: Int, departure: Instant) -> Text {

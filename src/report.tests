@@ -24,7 +24,7 @@ test "every broken limit is listed" {
     """
 }
 
-test "a stretch with no data is named, and gets no figures" {
+test "a stretch with no tide is named, and gets only the figures that don't need it" {
   var sample = Sample.new()
   sample.set_tide([0, 0, 0])
   report = sample.report()
@@ -34,7 +34,7 @@ test "a stretch with no data is named, and gets no figures" {
       reach: the tide table doesn't cover the ship's time here
     Tightest point that could be measured: bar, 200 cm under the keel at 00:00:00, 100 cm to spare
     """
-  expect report[7].words().list().join(" ") == "reach 00:06:00 00:19:12 ? ? ? ? ? ? ?"
+  expect report[7].words().list().join(" ") == "reach 00:06:00 00:19:12 ? 5.00 25 ? ? 0.00/- 1/0"
 }
 
 test "the table that falls short is the one that's named" {
@@ -45,7 +45,30 @@ test "the table that falls short is the one that's named" {
     NOT CLEARED (data is missing): Petrel, inbound, departing 1970-01-01T00:00:00Z
       bar: the speed through the water is beyond the squat table
       reach: the current table doesn't cover the ship's time here
-    Tightest point: unknown
+    Tightest point that could be measured: reach, 500 cm below the bridge at 00:06:00, 300 cm to spare
+    """
+}
+
+test "a stretch's broken limits come in order, and then its short tables" {
+  var sample = Sample.new()
+  sample.set_tide([0, 0, -301, 301, 0])
+  sample.set_current([0, 0, 0, -7.01, 0])
+  sample.channel.stretches[1].max_current_knots = 2
+  sample.channel.stretches[1].tug_rules = [TugRule { tugs: 2 }]
+
+  expect sample.report()[1..7].join("\n") == """
+      reach: 99 cm under the keel at 00:12:00, 1 cm short even without squat
+      reach: 199 cm below the bridge at 00:18:00, 1 cm short
+      reach: the current reaches 7.01 kn, and the limit is 2.00 kn
+      reach: 2 tugs needed, and 1 planned
+      reach: the speed through the water is beyond the squat table
+    Tightest point that could be measured: reach, 199 cm below the bridge at 00:18:00, 1 cm short
+    """
+
+  sample.set_tide([0, 0, 0])
+  expect sample.report()[3..5].join("\n") == """
+      reach: the tide table doesn't cover the ship's time here
+      reach: the speed through the water is beyond the squat table
     """
 }
 

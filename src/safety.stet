@@ -32,6 +32,12 @@ pub spec fn reaches(table: Table, passage: Passage, leg: Leg, departure: Int) ->
   }
 }
 
+// The squat table can't be said to fall short of a speed that isn't known.
+pub spec fn is_to_blame(table: Table, passage: Passage, leg: Leg, departure: Int) -> Bool {
+  not reaches(table, passage, leg, departure)
+    and if table is :squat { reaches(:current, passage, leg, departure) }
+}
+
 pub spec fn has_data(passage: Passage, leg: Leg, departure: Int) -> Bool {
   reaches(:tide, passage, leg, departure)
     and reaches(:current, passage, leg, departure)
@@ -175,13 +181,24 @@ pub spec fn is_safe_throughout(passage: Passage, departure: Int) -> Bool {
   every leg in passage.legs { is_safe(passage, leg, departure) }
 }
 
-// Whether the keel and the mast always have at least `cm` more than their margins.
+// Whether the keel and the mast, where they can be judged, always have at least `cm` more than
+// their margins.
 pub spec fn has_to_spare(cm: Int, passage: Passage, leg: Leg, departure: Int) -> Bool {
   from = departure + leg.occupancy.enters
   to = departure + leg.occupancy.leaves
 
-  keel_clears(keel_margin(passage, leg) + cm, passage, leg, from, to)
-    and mast_clears(leg.margins.overhead_cm + cm, passage, leg, from, to)
+  (if can_judge(:under_keel, passage, leg, departure) {
+    keel_clears(keel_margin(passage, leg) + cm, passage, leg, from, to)
+  })
+    and if can_judge(:overhead, passage, leg, departure) {
+      mast_clears(leg.margins.overhead_cm + cm, passage, leg, from, to)
+    }
+}
+
+// Whether the tables give a clearance for the keel, or for a bridge.
+pub spec fn has_a_clearance(passage: Passage, leg: Leg, departure: Int) -> Bool {
+  can_judge(:under_keel, passage, leg, departure)
+    or (leg.stretch.bridge_height_cm is not none and can_judge(:overhead, passage, leg, departure))
 }
 
 // The harm that must never happen, stated without margins or squat tables.

@@ -62,7 +62,8 @@ proof fn squat_is_bounded(
   passage: Passage,
   leg: Leg,
   departure: Seconds,
-  measured: Measurements,
+  met: CurrentFigures,
+  squat_cm: Int,
   speed: Int,
   current: Fraction,
 ) {
@@ -71,15 +72,15 @@ proof fn squat_is_bounded(
   spec toward_berth = if passage.direction is :inbound { speed } else { -speed }
   spec water_speed = current.plus(-toward_berth).abs()
 
-  require safety.has_data(passage, leg, departure),
-    figures.are_true(measured, passage, leg, departure)
+  require figures.is_true_current(met, passage, leg, from, to)
+  require met.squat_cm is some(cm) and cm == squat_cm
   require exact.bounds(leg.current, from, to, current)
   require leg.occupancy.slowest.units <= speed <= leg.occupancy.fastest.units
 
   claim read_off(leg.squat.points, leg.squat.max_gap, water_speed) is some(squat)
-    and squat.is_at_most(measured.squat_cm)
+    and squat.is_at_most(squat_cm)
 
-  most = measured.water_speed.units
+  most = met.water_speed.units
   prove safety.water_speed_is_within(most, passage, leg, from, to)
   exact.holds_between(leg.squat, 0, most, water_speed)
 }
@@ -89,15 +90,15 @@ proof fn figures_bound_conditions(
   passage: Passage,
   departure: Seconds,
   situation: Situation,
-  measured: Measurements,
+  finding: Finding,
 ) {
   spec leg = passage.legs[situation.leg]
 
   require arises(situation, inputs, departure), inputs.describe(passage)
   require safety.has_data(passage, leg, departure),
-    figures.are_true(measured, passage, leg, departure)
+    figures.are_true(finding, passage, leg, departure)
 
-  claim conditions(situation, inputs) is some(real) and is_no_worse(real, measured)
+  claim conditions(situation, inputs) is some(real) and is_no_worse(real, finding)
 
   from = departure + leg.occupancy.enters
   to = departure + leg.occupancy.leaves
@@ -108,7 +109,9 @@ proof fn figures_bound_conditions(
 
   if inputs.forecast.tides.get(leg.stretch.tide) is some(tides)
       and inputs.forecast.currents.get(leg.stretch.current) is some(currents)
-      and inputs.ship.squat.get(leg.stretch.squat) is some(squats) {
+      and inputs.ship.squat.get(leg.stretch.squat) is some(squats)
+      and finding.current is some(met)
+      and met.squat_cm is some(squat_cm) {
     reads_the_tide(tides, leg.tide, now)
     reads_the_current(currents, leg.current, now)
     if tide_at(tides, now) is some(tide) and current_at(currents, now) is some(current) {
@@ -119,10 +122,10 @@ proof fn figures_bound_conditions(
       }
 
       water_speed = current.plus(-toward_berth).abs()
-      squat_is_bounded(passage, leg, departure, measured, situation.speed, current)
+      squat_is_bounded(passage, leg, departure, met, squat_cm, situation.speed, current)
       reads_the_squat(squats, leg.squat, water_speed)
       if squat_at(squats, water_speed) is some(squat) {
-        clearances_are_bounded(passage, leg, departure, measured, tide, current, squat)
+        clearances_are_bounded(passage, leg, departure, finding, tide, current, squat)
       }
     }
   }
@@ -132,7 +135,7 @@ proof fn clearances_are_bounded(
   passage: Passage,
   leg: Leg,
   departure: Seconds,
-  measured: Measurements,
+  finding: Finding,
   tide: Fraction,
   current: Fraction,
   squat: Fraction,
@@ -140,14 +143,19 @@ proof fn clearances_are_bounded(
   spec from = departure + leg.occupancy.enters
   spec to = departure + leg.occupancy.leaves
 
-  require figures.are_true(measured, passage, leg, departure), squat.is_at_most(measured.squat_cm)
+  require figures.are_true(finding, passage, leg, departure)
+  require finding.under_keel is not none
+  require finding.current?.squat_cm is some(cm) and squat.is_at_most(cm)
   require exact.bounds(leg.tide, from, to, tide), exact.bounds(leg.current, from, to, current)
 
-  claim is_no_worse(conditions_from(tide, current, squat, leg.stretch, passage.ship), measured)
+  claim is_no_worse(conditions_from(tide, current, squat, leg.stretch, passage.ship), finding)
 
-  prove safety.current_is_within(measured.current.units, leg, from, to)
-  least_difference(tide, squat, measured.lowest_tide_cm, measured.squat_cm)
-  if measured.overhead is some(overhead) {
+  if finding.tide is some(water) and finding.current is some(met) and met.squat_cm is some(cm) {
+    prove safety.current_is_within(met.strongest.units, leg, from, to)
+    least_difference(tide, squat, water.lowest_cm, cm)
+  }
+
+  if finding.tide?.overhead is some(overhead) {
     prove safety.mast_clears(overhead.actual_cm, passage, leg, from, to)
   }
 }
@@ -157,12 +165,12 @@ proof fn limits_are_kept(
   passage: Passage,
   leg: Leg,
   departure: Seconds,
-  measured: Measurements,
+  finding: Finding,
   real: Conditions,
 ) {
-  require inputs.supply(leg), identical(passage.ship, inputs.ship), is_no_worse(real, measured)
+  require inputs.supply(leg), identical(passage.ship, inputs.ship), is_no_worse(real, finding)
   require safety.is_safe(passage, leg, departure),
-    figures.are_true(measured, passage, leg, departure)
+    figures.are_true(finding, passage, leg, departure)
   claim keeps_limits(real, inputs, leg.stretch)
 
   margin = safety.keel_margin(passage, leg)
