@@ -110,7 +110,27 @@ pub fn measure(passage: Passage, leg: Leg, departure: Seconds) -> Finding {
   to = departure + leg.occupancy.leaves
   tide = measure_tide(passage, leg, from, to)
   current = measure_current(passage, leg, from, to)
+  finding_from(passage, leg, tide, current)
+}
 
+// A search needs no reasons, so unlike `measure`, this stops at the first table that falls short.
+pub fn is_clear(passage: Passage, leg: Leg, departure: Seconds) -> Bool {
+  claim result == safety.is_safe(passage, leg, departure)
+
+  from = departure + leg.occupancy.enters
+  to = departure + leg.occupancy.leaves
+  tide = measure_tide(passage, leg, from, to) else return false
+  current = measure_current(passage, leg, from, to) else return false
+  finding_from(passage, leg, tide, current).is_clear()
+}
+
+// This and the next two are inline because a search runs them for every leg and minute.
+inline fn finding_from(
+  passage: Passage,
+  leg: Leg,
+  tide: TideFigures?,
+  current: CurrentFigures?,
+) -> Finding {
   Finding {
     tide,
     current,
@@ -122,7 +142,7 @@ pub fn measure(passage: Passage, leg: Leg, departure: Seconds) -> Finding {
   }
 }
 
-fn measure_tide(passage: Passage, leg: Leg, from: Int, to: Int) -> TideFigures? {
+inline fn measure_tide(passage: Passage, leg: Leg, from: Int, to: Int) -> TideFigures? {
   require from <= to
   claim (result is not none) == leg.tide.covers(from, to)
   claim if result is some(tide) { figures.is_true_tide(tide, passage, leg, from, to) }
@@ -144,7 +164,7 @@ fn measure_tide(passage: Passage, leg: Leg, from: Int, to: Int) -> TideFigures? 
   }
 }
 
-fn measure_current(passage: Passage, leg: Leg, from: Int, to: Int) -> CurrentFigures? {
+inline fn measure_current(passage: Passage, leg: Leg, from: Int, to: Int) -> CurrentFigures? {
   require from <= to
   claim (result is not none) == leg.current.covers(from, to)
   claim if result is some(current) { figures.is_true_current(current, passage, leg, from, to) }

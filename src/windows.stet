@@ -1,6 +1,6 @@
 // Finds the departure times that would pass.
 import ./instant { Seconds }
-import ./limits { measure }
+import ./limits { is_clear }
 import ./passage { Passage }
 import ./safety
 
@@ -64,7 +64,7 @@ fn next_to_try(passage: Passage, from: Int) -> Int? {
 fn is_cleared(passage: Passage, departure: Seconds) -> Bool {
   claim result == safety.is_safe_throughout(passage, departure)
 
-  passage.legs.all(leg => measure(passage, leg, departure).is_clear())
+  passage.legs.all(leg => is_clear(passage, leg, departure))
 }
 
 fn add_minute(edit windows: List<Window>, minute: Seconds) {
