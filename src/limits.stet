@@ -110,6 +110,7 @@ pub fn measure(passage: Passage, leg: Leg, departure: Seconds) -> Finding {
   to = departure + leg.occupancy.leaves
   tide = measure_tide(passage, leg, from, to)
   current = measure_current(passage, leg, from, to)
+  proof keel_is_exact(passage, leg, from, to, tide, current)
   finding_from(passage, leg, tide, current)
 }
 
@@ -121,6 +122,7 @@ pub fn is_clear(passage: Passage, leg: Leg, departure: Seconds) -> Bool {
   to = departure + leg.occupancy.leaves
   tide = measure_tide(passage, leg, from, to) else return false
   current = measure_current(passage, leg, from, to) else return false
+  proof keel_is_exact(passage, leg, from, to, tide, current)
   finding_from(passage, leg, tide, current).is_clear()
 }
 
