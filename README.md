@@ -108,8 +108,9 @@ until the stern leaves it, and at every speed that the ship makes in that time:
 
 - If the passage is cleared, the tide, current and squat tables all cover that instant and speed, the
   keel and mast have the port's margins, the current is within its limit and there are enough tugs.
-- Cleared or not, the ship has at least the keel and bridge clearances that are given for that
-  stretch, and meets no more than the current that's given.
+- Cleared or not, and whichever tables fall short, the ship has at least the keel and bridge
+  clearances that are given for that stretch, and meets no more than the current that's given. The
+  keel "even without squat" isn't one of those clearances.
 
 **Proved of each step,** which also shows that nothing is refused without cause:
 
@@ -121,28 +122,33 @@ until the stern leaves it, and at every speed that the ship makes in that time:
 - A passage is cleared if, and only if, the tables cover those times and the ship keeps every limit
   throughout them ([src/safety.stet](src/safety.stet)). The keel is judged with the stretch's
   greatest squat in whole centimeters, at its greatest water speed in hundredths of a knot.
-- The verdict is "a limit is broken" just when a stretch that has all of its data breaks one, and
-  the limits found broken there are the right ones. Any other refusal is "data is missing", and a
-  table that's said to fall short does.
-- A stretch's tide, water speed, squat, current, bridge clearance and tugs needed are the worst in
-  those times, rounded toward caution and no further. Its keel clearance is made of that tide and
-  that squat. The time given for a clearance is one at which the tide is that bad, to the centimeter
-  ([src/figures.stet](src/figures.stet)).
-- The tightest point is the clearance with the least to spare in the stretches that have data. Ties
-  go to the stretch sailed first, and then to the keel.
+- A stretch is found to break just the limits that its remaining tables show it to, and to lack just
+  the tables that fall short, the squat table only if the current is known. The verdict is "a limit
+  is broken" just when some stretch breaks one, and any other refusal is "data is missing".
+- A limit that's found broken is still found broken with any tables at all in place of the short
+  ones ([src/limits.stet](src/limits.stet)).
+- A stretch's tide, water speed, squat, current and clearances are each given just when the tables
+  that they need reach far enough. They and the tugs needed are the worst in those times, rounded
+  toward caution and no further, but without the current the tugs follow just the rules that name
+  none. The keel clearance is made of that tide and that squat. The time given for a clearance is
+  one at which the tide is that bad, to the centimeter ([src/figures.stet](src/figures.stet)).
+- The tightest point is the keel or bridge clearance with the least to spare, of all that the tables
+  give. Ties go to the stretch sailed first, and then to the keel.
 - The windows hold just those whole minutes of the search that would be cleared.
 
 **Only tested:**
 
-- Reading the files and the options, choosing the span that the command searches, and passing a
-  caller's arguments on in harbor.stet.
+- Reading the inputs and the options, including that a `null` or a misspelled field is refused.
+- Choosing the span that the command searches, and passing a caller's arguments on in harbor.stet.
 - That a search skips the holes in a table quickly.
-- Putting the results into words, including times of day, and the exit code.
+- Putting the results into words, including the order of the reasons, the `?` cells, times of day
+  and the exit code.
 - Which name a refused set of inputs is blamed on, and which time is given for a clearance when the
   tide is equally bad at several.
 - That the code doesn't panic. It's tried on the largest and smallest inputs.
 
 **Checked at run time:** numbers' ranges and the order of tables, as the inputs are read or built.
 
-Tests also compare verdicts, tightest margins and windows with a model that sails random harbors a
-second at a time. Searching a year of six-minute readings over 50 stretches takes about five seconds.
+Tests also compare verdicts, reasons, tightest margins and windows with a model that sails random
+harbors a second at a time. Searching a year of six-minute readings over 50 stretches takes about
+five seconds.

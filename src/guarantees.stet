@@ -46,27 +46,23 @@ pub proof fn a_cleared_ship_is_safe(inputs: Inputs, departure: Seconds, situatio
   }
 }
 
-// Cleared or not, no reported clearance is ever more than the ship really has, and no reported
-// current is less.
+// Cleared or not, and whichever tables fall short, no reported clearance is ever more than the ship
+// really has, and no reported current is less.
 pub proof fn no_figure_flatters(inputs: Inputs, departure: Seconds, situation: Situation) {
   require arises(situation, inputs, departure)
   claim if Passage.new(inputs.channel, inputs.forecast, inputs.ship, inputs.plan) returns passage {
-    if judge(passage, departure) returns judgment
-        and judgment.findings[situation.leg].under_keel is not none {
-      conditions(situation, inputs) is some(real)
-        and is_no_worse(real, judgment.findings[situation.leg])
+    if judge(passage, departure) returns judgment {
+      flatters_nothing(judgment.findings[situation.leg], situation, inputs)
     }
   } by {
     if Passage.new(inputs.channel, inputs.forecast, inputs.ship, inputs.plan) returns passage {
-      if judge(passage, departure) returns judgment
-          and judgment.findings[situation.leg].under_keel is not none {
-        figures_bound_conditions(
-          inputs,
-          passage,
-          departure,
-          situation,
-          judgment.findings[situation.leg],
-        )
+      if judge(passage, departure) returns judgment {
+        finding = judgment.findings[situation.leg]
+        bridge_is_bounded(inputs, passage, departure, situation, finding)
+        current_is_bounded(inputs, passage, departure, situation, finding)
+        if finding.under_keel is not none {
+          figures_bound_conditions(inputs, passage, departure, situation, finding)
+        }
       }
     }
   }
@@ -180,4 +176,28 @@ pub spec fn is_no_worse(real: Conditions, finding: Finding) -> Bool {
     and if real.overhead is some(room) {
       finding.tide?.overhead is some(overhead) and room.is_at_least(overhead.actual_cm)
     }
+}
+
+// The keel is only given with all three tables, but the bridge and the current each need just one.
+pub spec fn flatters_nothing(finding: Finding, situation: Situation, inputs: Inputs) -> Bool {
+  (if finding.under_keel is not none {
+    conditions(situation, inputs) is some(real) and is_no_worse(real, finding)
+  })
+    and (if finding.tide?.overhead is some(overhead) {
+      room_overhead(situation, inputs) is some(room) and room.is_at_least(overhead.actual_cm)
+    })
+    and if finding.current is some(met) {
+      current_met(situation, inputs) is some(real) and real.abs().is_at_most(met.strongest.units)
+    }
+}
+
+spec fn room_overhead(situation: Situation, inputs: Inputs) -> Fraction? {
+  stretch = try inputs.route().get(situation.leg)
+  tide = try tide_at(try inputs.forecast.tides.get(stretch.tide), situation.now)
+  whole((try stretch.bridge_height_cm) - inputs.ship.air_draft_cm).minus(tide)
+}
+
+spec fn current_met(situation: Situation, inputs: Inputs) -> Fraction? {
+  stretch = try inputs.route().get(situation.leg)
+  current_at(try inputs.forecast.currents.get(stretch.current), situation.now)
 }

@@ -114,6 +114,26 @@ pub fn measure(passage: Passage, leg: Leg, departure: Seconds) -> Finding {
   finding_from(passage, leg, tide, current)
 }
 
+// A controller is never told of a broken limit that more data could mend. `other` is the same leg
+// with any table at all in place of each one that fell short, or that couldn't be asked.
+pub proof fn a_broken_limit_stays_broken(
+  passage: Passage,
+  leg: Leg,
+  other: Leg,
+  departure: Seconds,
+  limit: Limit,
+) {
+  require other.stretch == leg.stretch, other.margins == leg.margins
+  require other.tugs == leg.tugs, other.occupancy == leg.occupancy
+  claim if measure(passage, leg, departure) returns finding
+      and finding.breaks(limit)
+      and (finding.lacks(:tide) or identical(other.tide, leg.tide))
+      and (finding.lacks(:current) or identical(other.current, leg.current))
+      and (finding.lacks(:current) or finding.lacks(:squat) or identical(other.squat, leg.squat)) {
+    measure(passage, other, departure).breaks(limit)
+  }
+}
+
 // A search needs no reasons, so unlike `measure`, this stops at the first table that falls short.
 pub fn is_clear(passage: Passage, leg: Leg, departure: Seconds) -> Bool {
   claim result == safety.is_safe(passage, leg, departure)

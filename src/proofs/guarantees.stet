@@ -160,6 +160,60 @@ proof fn clearances_are_bounded(
   }
 }
 
+proof fn bridge_is_bounded(
+  inputs: Inputs,
+  passage: Passage,
+  departure: Seconds,
+  situation: Situation,
+  finding: Finding,
+) {
+  spec leg = passage.legs[situation.leg]
+
+  require arises(situation, inputs, departure), inputs.describe(passage)
+  require figures.are_true(finding, passage, leg, departure)
+
+  claim if finding.tide?.overhead is some(overhead) {
+    room_overhead(situation, inputs) is some(room) and room.is_at_least(overhead.actual_cm)
+  }
+
+  from = departure + leg.occupancy.enters
+  to = departure + leg.occupancy.leaves
+  if finding.tide?.overhead is some(overhead)
+      and inputs.forecast.tides.get(leg.stretch.tide) is some(tides) {
+    is_within_occupancy(inputs, leg, departure, situation)
+    exact.holds_between(leg.tide, from, to, situation.now)
+    reads_the_tide(tides, leg.tide, situation.now)
+    prove safety.mast_clears(overhead.actual_cm, passage, leg, from, to)
+  }
+}
+
+proof fn current_is_bounded(
+  inputs: Inputs,
+  passage: Passage,
+  departure: Seconds,
+  situation: Situation,
+  finding: Finding,
+) {
+  spec leg = passage.legs[situation.leg]
+
+  require arises(situation, inputs, departure), inputs.describe(passage)
+  require figures.are_true(finding, passage, leg, departure)
+
+  claim if finding.current is some(met) {
+    current_met(situation, inputs) is some(real) and real.abs().is_at_most(met.strongest.units)
+  }
+
+  from = departure + leg.occupancy.enters
+  to = departure + leg.occupancy.leaves
+  if finding.current is some(met)
+      and inputs.forecast.currents.get(leg.stretch.current) is some(currents) {
+    is_within_occupancy(inputs, leg, departure, situation)
+    exact.holds_between(leg.current, from, to, situation.now)
+    reads_the_current(currents, leg.current, situation.now)
+    prove safety.current_is_within(met.strongest.units, leg, from, to)
+  }
+}
+
 proof fn limits_are_kept(
   inputs: Inputs,
   passage: Passage,
