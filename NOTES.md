@@ -1,28 +1,7 @@
 # Notes
 
 ## Open questions for the owner
-SPEC.md is silent on these. Each says what the program does today.
-
-1. **How does the tide run between two readings?** In a straight line. The real tide curves, so
-   hourly readings can be off by about 1.6% of the tide's range, in either direction, and the port's
-   margin has to absorb that. On an 8 m tide, hourly readings can clear a ship that six-minute ones
-   show to be 13 cm short. A table of only high and low waters would be off by far more, so
-   readings more than an hour apart count as missing data, unless the table allows a longer gap.
-2. **Are planned speeds over the ground or through the water?** Over the ground. The current then
-   changes how far the hull sinks, and not when the ship arrives.
-3. **What are bridge heights measured from?** Chart datum, like depths and tides. Charts often give
-   them above high water. Entering such a figure unchanged refuses too much, and never too little.
-4. **Must a stretch's worst conditions coincide?** No. Its lowest tide is paired with its greatest
-   squat even if they come minutes apart. That can refuse a passage that would just have cleared.
-5. **What is a tug requirement?** A number of tugs that a stretch demands above some ship length,
-   draft or current. Tugs don't lift a current limit, and their power isn't considered.
-6. **How quickly does a ship slow down?** At once, as its bow enters a stretch. A real ship carries
-   its speed in, and sinks further. In the example, the Narrows' squat is 79 cm at the planned 8
-   knots, and 150 cm at the 11 that the ship arrives with. Each stretch could instead be judged at
-   the speed of the one before it too, which would refuse more.
-7. **Are departures planned to the minute?** Yes, and a window says nothing about the seconds between
-   its minutes. A ship that's in a stretch for less than a minute can meet a brief dip in the tide
-   that it would miss on the minute before and the minute after.
+None.
 
 ## Rules that must always hold
 1. A cleared ship keeps the port's margin under its keel and below every bridge, from when its bow
@@ -36,6 +15,14 @@ SPEC.md is silent on these. Each says what the program does today.
 8. A limit is reported broken only if it would stay broken whatever the missing tables said.
 
 ## Other rules
+- Tides run straight between readings. Readings more than an hour apart count as missing data,
+  unless the table allows a longer gap.
+- Planned speeds are over the ground, so the current changes how far the hull sinks, and not when
+  the ship arrives. The ship is already down to a stretch's speed as its bow enters.
+- Bridge heights are measured from chart datum, like depths and tides, and not from high water.
+- A stretch's lowest tide is paired with its greatest squat, even if they come minutes apart.
+- Tugs are a count. They don't lift a current limit, and their power isn't considered.
+- Departures are whole minutes, and a window says nothing about the seconds between its minutes.
 - A plan covers the whole channel, in either direction. At departure the bow is at the start of the
   first stretch, and the passage ends when the stern leaves the last. Water outside isn't judged.
 - Past the last stretch, the ship holds its last speed.

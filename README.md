@@ -3,7 +3,7 @@
 Judges a ship's planned passage against depth, bridge height, current limits and tug requirements,
 for all the time that it's in each stretch of a channel. It gives a verdict, the tightest point and
 the departure times that would pass. It's a library, with a small command that drives it.
-[NOTES.md](NOTES.md) lists the choices that a port should check before relying on it.
+[NOTES.md](NOTES.md) lists the rules that a port should check before relying on it.
 
 ## The command
 
@@ -61,6 +61,14 @@ write those for "unknown". The fields marked ? may be left out.
 | - a table | `readings` in order, each a `time` with a `height_cm` above chart datum or `knots` (positive toward the berth); `max_gap_minutes`? between readings (60) |
 | Ship | `name`, `length_m`, `draft_cm`, `air_draft_cm`, and named `squat` tables, whose rows give `squat_cm` at `knots` through the water |
 | Plan | `departure`, `direction` (`inbound` or `outbound`), and `stretches`, which gives for each name the `knots` over the ground and `tugs`? (0) |
+
+**Give tide readings every six minutes.** The tide is taken to run straight between readings, and the
+real one curves. Hourly readings can overstate the water by about 1.6% of the tide's range, which is
+13 cm on an 8 m tide. Near high water they understate it by as much, which flatters a bridge.
+
+**Plan each stretch at a speed that the ship is already down to as its bow enters.** A ship that
+carries more speed in sinks further than reported. In the example's Narrows, the squat is 79 cm at the
+planned 8 knots, and 150 cm at the Outer Bar's 11.
 
 ## The library
 
