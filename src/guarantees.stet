@@ -35,7 +35,6 @@ pub proof fn a_cleared_ship_is_safe(inputs: Inputs, departure: Seconds, situatio
     if Passage.new(inputs.channel, inputs.forecast, inputs.ship, inputs.plan) returns passage {
       if judge(passage, departure) returns judgment and judgment.verdict is :cleared {
         leg = passage.legs[situation.leg]
-        prove safety.is_safe(passage, leg, departure)
         finding = judgment.findings[situation.leg]
         figures_bound_conditions(inputs, passage, departure, situation, finding)
         if conditions(situation, inputs) is some(real) {

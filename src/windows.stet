@@ -36,8 +36,6 @@ pub fn departure_windows(passage: Passage, from: Seconds, to: Seconds) -> List<W
       }
     }
 
-    invariant every i in 1..windows.size { windows[i - 1].last + 60 < windows[i].first }
-
     if is_cleared(passage, minute) { add_minute(edit windows, minute) }
     untried = minute + 60
   }

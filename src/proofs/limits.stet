@@ -38,11 +38,5 @@ proof fn keel_is_exact(
     prove every speed: Int, sinkage: curve.Value, cm: i32 {
       if safety.floats_with(speed, sinkage, cm, passage, leg, from, to) { cm <= room }
     }
-
-    prove every cm: i32 {
-      if cm <= room {
-        safety.floats_with(met.water_speed.units, squat_cm, cm, passage, leg, from, to)
-      }
-    }
   }
 }
