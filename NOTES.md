@@ -9,10 +9,16 @@ None.
 2. A cleared ship never meets more current than a stretch allows, and never has too few tugs.
 3. A passage that runs beyond the tide, current or squat tables is never cleared or offered.
 4. Rounding never works in the ship's favor.
-5. Every departure time that's offered would be cleared, and none that would be is left out.
+5. Every departure time that's offered would be cleared, and none that would be is left out. The
+   deepest draft's list leaves out just its windows that are too short.
 6. No keel or bridge clearance in the report's table is tighter than the one reported as the tightest.
 7. A figure given as unknown is never taken for no limit.
 8. A limit is reported broken only if it would stay broken whatever the missing tables said.
+9. A draft is offered for a departure only if `--draft` would clear it then. No draft that would
+   pass at the judged departure is left out, and no deeper draft has a long enough window.
+10. Changing the draft never changes the height from keel to masthead, and never lessens the squat
+    that the ship's tables give.
+11. No draft outside the ship's loading is ever cleared or offered.
 
 ## Other rules
 - Tides run straight between readings. Readings more than an hour apart count as missing data,
@@ -41,3 +47,11 @@ None.
   spare over its margin. Ties go to the stretch sailed first, then the keel, then the earliest
   reading or end of the ship's stay. If any table falls short, it's labeled "Tightest point that
   could be measured", and with no clearance in the table it's "unknown".
+- At another draft, the air draft falls by as much as the draft grows. Percentage margins and tug
+  rules follow the new draft, and the planned speeds and tugs stay.
+- Deeper than `draft_cm`, each squat row grows in proportion to the draft, rounded up to a whole
+  centimeter. Lighter, the rows stay as given.
+- A loading has to enclose `draft_cm`, and keep the air draft and every squat row in range at both
+  ends. That goes for a squat table that no stretch uses, too.
+- `--draft` names the draft in the report's first line even if it's the ship's own.
+- A window's length is its last minute less its first, counting only the part inside the search.
