@@ -59,7 +59,8 @@ write those for "unknown". The fields marked ? may be left out.
 | - a tug rule | `tugs`, needed when all of `length_over_m`?, `draft_over_cm`? and `current_over_knots`? are exceeded. The most demanding rule wins |
 | Forecast | `tides` and `currents`, each a set of named tables |
 | - a table | `readings` in order, each a `time` with a `height_cm` above chart datum or `knots` (positive toward the berth); `max_gap_minutes`? between readings (60) |
-| Ship | `name`, `length_m`, `draft_cm`, `air_draft_cm`, and named `squat` tables, whose rows give `squat_cm` at `knots` through the water |
+| Ship | `name`, `length_m`, `draft_cm`, `air_draft_cm`, named `squat` tables, whose rows give `squat_cm` at `knots` through the water, and `loading`? |
+| - a loading | `lightest_cm` and `deepest_cm`: the drafts that the ship can float at, both included |
 | Plan | `departure`, `direction` (`inbound` or `outbound`), and `stretches`, which gives for each name the `knots` over the ground and `tugs`? (0) |
 
 **Give tide readings every six minutes.** The tide is taken to run straight between readings, and the

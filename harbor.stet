@@ -58,6 +58,7 @@ pub type TideTable = forecast.TideTable
 pub type TideReading = forecast.TideReading
 pub type CurrentTable = forecast.CurrentTable
 pub type CurrentReading = forecast.CurrentReading
+pub type Drafts = ship.Drafts
 pub type SquatTable = ship.SquatTable
 pub type SquatRow = ship.SquatRow
 pub type Direction = plan.Direction

@@ -7,6 +7,12 @@ import ./units { Centimeters, Knots, Meters }
 // don't know.
 pub type Draft = Int where 1 <= it <= 1_000_000
 
+// Every whole centimeter from the lightest to the deepest, both included.
+pub data Drafts { lightest_cm: Draft, deepest_cm: Draft }
+  where lightest_cm <= deepest_cm, "needs lightest_cm to be no more than deepest_cm"
+
+pub fn Drafts.has(self, draft_cm: Int) -> Bool { @lightest_cm <= draft_cm <= @deepest_cm }
+
 pub data Ship {
   name: Text,
   length_m: Meters,
@@ -14,9 +20,36 @@ pub data Ship {
   air_draft_cm: Draft,  // from the waterline to the highest point
   // A hull sinks further in a canal than in open water, so there's a table for each kind of water.
   squat: Map<Text, SquatTable>,
+  loading: Drafts? = none,  // the drafts that it can float at
+}
+  where loading is not some(drafts) or drafts.has(draft_cm),
+    "needs its loading to enclose draft_cm",
+    keeps_air_draft_in_range(loading, draft_cm + air_draft_cm),
+    "needs its loading to leave an air draft of 1 to 1000000 cm",
+    keeps_squat_in_range(loading, draft_cm, squat),
+    "needs its loading to leave each squat at 1000000 cm or less"
+
+pub Ship is Json { null_is_none = false }
+
+// `height_cm` is from the keel to the masthead.
+fn keeps_air_draft_in_range(loading: Drafts?, height_cm: Int) -> Bool {
+  drafts = loading else return true
+  Draft.of(height_cm - drafts.lightest_cm) is not none
+    and Draft.of(height_cm - drafts.deepest_cm) is not none
 }
 
-pub Ship is Json
+fn keeps_squat_in_range(loading: Drafts?, given_cm: Draft, squat: Map<Text, SquatTable>) -> Bool {
+  drafts = loading else return true
+  squat.all((_, table) => table.all(row => {
+    Centimeters.of(squat_at_draft(row.squat_cm, given_cm, drafts.deepest_cm)) is not none
+  }))
+}
+
+// Estimates the squat at `draft_cm` from a row that's for `given_cm`. A lighter ship gets no
+// credit.
+pub fn squat_at_draft(squat_cm: Centimeters, given_cm: Draft, draft_cm: Draft) -> Int {
+  if draft_cm <= given_cm { squat_cm } else { (squat_cm * draft_cm).ceil_div(given_cm) }
+}
 
 // The speed is through the water.
 pub data SquatRow { knots: Knots, squat_cm: Centimeters }

@@ -27,3 +27,33 @@ test "a squat table that's empty, out of order or negative is refused" {
   )
   expect ship_with(rows) fails json.Error { .. }
 }
+
+fn ship_loading(draft: Int, air_draft: Int, squat: Int, lightest: Int, deepest: Int) -> Ship {
+  json.decode_strict<Ship>("""
+    \{"name": "A", "length_m": 100, "draft_cm": {draft}, "air_draft_cm": {air_draft},
+     "squat": \{"a": [\{"knots": 8, "squat_cm": 0\}],
+       "b": [\{"knots": 4, "squat_cm": {squat}\}, \{"knots": 8, "squat_cm": 0\}]\},
+     "loading": \{"lightest_cm": {lightest}, "deepest_cm": {deepest}\}\}
+    """)
+}
+
+test "a loading has to enclose the draft" {
+  expect ship_loading(1000, 4000, 50, 1000, 1000).loading
+    == Drafts { lightest_cm: 1000, deepest_cm: 1000 }
+
+  (lightest, deepest) = each((1001, 1100), (900, 999), (1100, 900), (0, 1100))
+  expect ship_loading(1000, 4000, 50, lightest, deepest) fails json.Error { .. }
+}
+
+test "a loading has to keep the air draft in range at both ends" {
+  expect ship_loading(1000, 999_900, 0, 900, 1_000_000) succeeds
+  expect ship_loading(1000, 999_900, 0, 899, 1000) fails json.Error { .. }
+  expect ship_loading(1000, 4000, 0, 900, 4999) succeeds
+  expect ship_loading(1000, 4000, 0, 900, 5000) fails json.Error { .. }
+}
+
+test "a loading has to keep every squat row in range, once it's rounded up" {
+  expect ship_loading(1000, 4000, 500_000, 1, 2000) succeeds
+  expect ship_loading(1000, 4000, 999_000, 1, 1001) succeeds
+  expect ship_loading(1000, 4000, 999_002, 1, 1001) fails json.Error { .. }
+}

@@ -342,3 +342,43 @@ test "a report that's lost doesn't count as a clearance" with scenarios {
     expect process.wait_for_exit(1m) == 3
   })
 }
+
+const usual_loading = `{"lightest_cm": 1100, "deepest_cm": 1550}`
+
+fn give_loading(loading: Str = usual_loading) {
+  change("ship.json", `"squat":`, "\"loading\": {loading}, \"squat\":")
+}
+
+test "a loading alone changes nothing in the report" with scenarios {
+  loading = each(usual_loading, `{"lightest_cm": 1100, "deepest_cm": 6094}`)
+  with_example(() => {
+    without = run_command(inputs)
+    give_loading(loading)
+    expect run_command(inputs) == without
+  })
+}
+
+test "a bad loading is refused by name" with scenarios {
+  loading = each(
+    "null",
+    `{"lightest_cm": 1346, "deepest_cm": 1550}`,
+    `{"lightest_cm": 1100, "deepest_cm": 6095}`,
+    `{"lightest_cm": 1550, "deepest_cm": 1100}`,
+    `{"lightest_cm": 0, "deepest_cm": 1550}`,
+    `{"lightest_cm": null, "deepest_cm": 1550}`,
+    `{"lightest_cm": 1100}`,
+    `{"deepest_cm": 1550}`,
+  )
+  with_example(() => {
+    give_loading(loading)
+    expect_refusal("loading")
+  })
+}
+
+test "a loading that puts a squat out of range is refused by name" with scenarios {
+  with_example(() => {
+    give_loading()
+    change("ship.json", "137", "900000")
+    expect_refusal("loading")
+  })
+}
