@@ -30,6 +30,19 @@ Of the departures from 2027-01-08T02:00:00+01:00 to 2027-01-09T02:00:00+01:00, t
 side of it for ones that would pass (12 by default). The exit code is 0 if the passage is cleared, 1
 if it isn't, 2 for bad input, and 3 if the report couldn't be written.
 
+### At another draft
+
+Give the ship a loading, such as `"loading": {"lightest_cm": 1100, "deepest_cm": 1550}`. Then
+`--draft 1300` judges it at that draft, which has to be within the loading. Don't just edit
+`draft_cm`, since a lighter ship's mast stands higher. At another draft:
+
+- The air draft falls by as much as the draft grows, and rises by as much as it shrinks.
+- Percentage margins and tug rules follow the new draft. The planned speeds and tugs stay.
+- Deeper than `draft_cm`, each squat row grows in proportion to the draft, rounded up to a whole
+  centimeter. Lighter, the rows stay as given.
+
+**This squat is an estimate, and trim isn't considered.**
+
 ### When a table falls short
 
 A table that covers only part of the ship's stay in a stretch counts as missing, and the passage is

@@ -64,9 +64,10 @@ pub type SquatRow = ship.SquatRow
 pub type Direction = plan.Direction
 pub type Step = plan.Step
 
-// `Passage.new` joins the four, or fails with a Mismatch.
+// `Passage.new` joins the four, or fails with a Mismatch. `at_draft` may fail with a DraftError.
 pub type Passage = passage.Passage
 pub type Mismatch = passage.Mismatch
+pub type DraftError = ship.DraftError
 pub type Leg = passage.Leg
 pub type Occupancy = timetable.Occupancy
 

@@ -243,3 +243,45 @@ test "the model's samples reach every verdict" {
   for seed in 0..100 { verdicts.append(compare(u64(seed))) }
   for verdict in Verdict.all { expect verdicts.count(each => each == verdict) >= 40 }
 }
+
+// A random harbor whose ship has a loading, and a row at rest in one of its squat tables.
+fn random_loaded_sample(edit rng: Rng) -> Sample {
+  var sample = random_sample(edit rng)
+  sample.set_loading(sample.ship.draft_cm - rng.below(80), sample.ship.draft_cm + rng.below(80))
+  edit table = sample.ship.squat.get("a") else panic("the sample has that table")
+  table.insert(0, SquatRow { knots: 0, squat_cm: rng.below(30) })
+  sample
+}
+
+// The inputs that a controller would write by hand for the ship at this draft.
+fn by_hand(sample: Sample, draft: Int) -> Sample {
+  given = sample.ship.draft_cm
+  var changed = copy sample
+  changed.ship.loading = none
+  changed.ship.draft_cm = draft
+  changed.ship.air_draft_cm -= draft - given
+  for _, edit table in changed.ship.squat {
+    for i in 0..table.size {
+      wanted = table[i].squat_cm * draft
+      while table[i].squat_cm * given < wanted { table[i].squat_cm += 1 }
+    }
+  }
+
+  changed
+}
+
+fn every_draft(sample: Sample) -> List<Int> {
+  loading = sample.ship.loading else panic("the sample has a loading")
+  List.filled_by(loading.deepest_cm - loading.lightest_cm + 1, i => loading.lightest_cm + i)
+}
+
+test "a ship at another draft is judged like one given with those figures" (seed: u64) {
+  var rng = random.new(seed)
+  sample = random_loaded_sample(edit rng)
+  draft = pick(edit rng, every_draft(sample))
+  departure = rng.below(50) * 60
+
+  judged = judgment.judge(sample.passage().at_draft(draft), departure)
+  expect judged == judgment.judge(by_hand(sample, draft).passage(), departure)
+  expect judged.verdict == model_verdict(model(by_hand(sample, draft), departure))
+}

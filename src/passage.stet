@@ -5,16 +5,17 @@ import ./curve { Curve }
 import ./forecast { Forecast }
 import ./inputs { Inputs }
 import ./plan { Direction, Plan }
-import ./ship { Ship, squat_curve, squat_matches }
+import ./ship { DraftError, Ship, squat_curve, squat_matches }
 import ./timetable { Occupancy, Run }
 import ./units { Tugs }
 
 // The legs are in the order that they're sailed. They're worked out from the ship and the
-// direction, and wouldn't follow a change to either, so only `Passage.new` may set any of these.
+// direction, and wouldn't follow a change to either, so only this module may set any of these.
 pub type Passage {
   pub readonly ship: Ship,
   pub readonly direction: Direction,
   pub readonly legs: List<Leg>,
+  pub readonly is_at_chosen_draft: Bool = false,  // whether it came from `at_draft`
 } where legs.size > 0
 
 // One stretch, with all that's needed to judge this ship in it.
@@ -116,6 +117,19 @@ pub fn Passage.new(channel: Channel, forecast: Forecast, ship: Ship, plan: Plan)
   }
 
   Passage { ship, direction: plan.direction, legs }
+}
+
+// The same passage, with the ship at any draft in its loading. The result's ship has no loading, so
+// ask the original for each other draft.
+pub fn Passage.at_draft(self, draft_cm: Int) -> Passage fails DraftError {
+  ship = @ship.at_draft(draft_cm)
+  squats = shared_curves(ship.squat, squat_curve)
+  legs = @legs.map(leg => Leg {
+    ..leg,
+    squat: squats.get(leg.stretch.squat) else panic("a passage has each stretch's squat table"),
+  })
+
+  Passage { ship, direction: @direction, legs, is_at_chosen_draft: true }
 }
 
 // Many stretches may use one long table, so each is converted once.

@@ -49,3 +49,37 @@ test "a mismatch says which name is at fault" {
   )
   expect "{mismatch}" == text
 }
+
+test "at another draft, the mast moves the other way, and squat only ever grows" {
+  var sample = Sample.new()
+  sample.set_loading(900, 1100)
+  (draft, air_draft, squats) = each(
+    (900, 4100, [25, 100, 150]),
+    (1000, 4000, [25, 100, 150]),
+    (1001, 3999, [26, 101, 151]),
+    (1100, 3900, [28, 110, 165]),
+  )
+
+  loaded = sample.passage().at_draft(draft)
+  expect (loaded.ship.draft_cm, loaded.ship.air_draft_cm) == (draft, air_draft)
+  for leg in loaded.legs {
+    expect leg.squat.points[1..].map(point => Int(point.y)) == squats
+  }
+
+  expect outline(loaded) == outline(sample.passage())
+}
+
+test "another draft needs a loading, and has to be within it" {
+  var sample = Sample.new()
+  expect sample.passage().at_draft(1000) fails :no_loading
+  sample.set_loading(900, 1100)
+  expect sample.passage().at_draft(each(-1, 0, 899, 1101, Int.max_value())) fails :outside_loading(
+    _
+  )
+}
+
+test "one estimate of squat isn't built on another" {
+  var sample = Sample.new()
+  sample.set_loading(900, 1100)
+  expect sample.passage().at_draft(900).at_draft(1000) fails :no_loading
+}

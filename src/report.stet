@@ -25,8 +25,9 @@ table shortfall(missing: Table) -> Str {
 }
 
 pub fn judgment_text(passage: Passage, departure: Instant, judgment: Judgment) -> Text {
+  draft = if passage.is_at_chosen_draft { " at {passage.ship.draft_cm} cm draft" } else { "" }
   var lines: List<Text> = [
-    "{headline(judgment.verdict)}: {passage.ship.name}, {passage.direction.name}, departing {departure}",
+    "{headline(judgment.verdict)}: {passage.ship.name}{draft}, {passage.direction.name}, departing {departure}",
   ]
   for i, finding in judgment.findings {
     for problem in problems(finding, departure) {

@@ -4,7 +4,7 @@ import ./forecast { CurrentReading, CurrentTable, Forecast, TideReading, TideTab
 import ./instant { Instant }
 import ./passage { Passage }
 import ./plan { Plan, Step }
-import ./ship { Ship, SquatRow }
+import ./ship { Drafts, Ship, SquatRow }
 import ./units { Flow, Level }
 
 pub data Sample { channel: Channel, forecast: Forecast, ship: Ship, plan: Plan }
@@ -62,6 +62,10 @@ pub fn Sample.set_current(edit self, flows: [Flow]) {
       knots: flows[i],
     }),
   }
+}
+
+pub fn Sample.set_loading(edit self, lightest_cm: Int, deepest_cm: Int) {
+  @ship.loading = Drafts { lightest_cm, deepest_cm }
 }
 
 pub fn Sample.passage(self) -> Passage { Passage.new(@channel, @forecast, @ship, @plan) }

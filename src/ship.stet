@@ -11,6 +11,12 @@ pub type Draft = Int where 1 <= it <= 1_000_000
 pub data Drafts { lightest_cm: Draft, deepest_cm: Draft }
   where lightest_cm <= deepest_cm, "needs lightest_cm to be no more than deepest_cm"
 
+Drafts is Json
+
+pub Drafts is Shown {
+  fn text(self) -> Text { "{@lightest_cm} to {@deepest_cm} cm" }
+}
+
 pub fn Drafts.has(self, draft_cm: Int) -> Bool { @lightest_cm <= draft_cm <= @deepest_cm }
 
 pub data Ship {
@@ -49,6 +55,40 @@ fn keeps_squat_in_range(loading: Drafts?, given_cm: Draft, squat: Map<Text, Squa
 // credit.
 pub fn squat_at_draft(squat_cm: Centimeters, given_cm: Draft, draft_cm: Draft) -> Int {
   if draft_cm <= given_cm { squat_cm } else { (squat_cm * draft_cm).ceil_div(given_cm) }
+}
+
+pub type DraftError = no_loading | outside_loading(Drafts)
+
+pub DraftError is Shown {
+  fn text(self) -> Text {
+    match self {
+      :no_loading => "the ship has no loading"
+      :outside_loading(drafts) => "the ship can only float at drafts from {drafts}"
+    }
+  }
+}
+
+// The ship with the figures that it would have at another draft. It has no loading, so that one
+// estimate of squat is never built on another.
+internal fn Ship.at_draft(self, draft_cm: Int) -> Ship fails DraftError {
+  loading = @loading else fail DraftError.no_loading
+  if not loading.has(draft_cm) { fail DraftError.outside_loading(loading) }
+
+  var squat = Map<Text, SquatTable>()
+  for name, table in @squat {
+    squat[name] = table.map(row => SquatRow {
+      ..row,
+      squat_cm: squat_at_draft(row.squat_cm, @draft_cm, draft_cm),
+    })
+  }
+
+  Ship {
+    ..self,
+    draft_cm,
+    air_draft_cm: @air_draft_cm + @draft_cm - draft_cm,
+    squat,
+    loading: none,
+  }
 }
 
 // The speed is through the water.

@@ -15,6 +15,7 @@ data Options {
   plan: cli.File,
   depart: Minute?,    // judge this departure in place of the plan's
   hours: Hours = 12,  // look for departures this long before and after it
+  draft: Int?,        // judge the ship at this draft, which has to be within its loading
 }
 
 Options is cli.Cli {
@@ -23,6 +24,7 @@ Options is cli.Cli {
   ship as "SHIP"
   plan as "PLAN"
   depart as "--depart TIME"
+  draft as "--draft CM"
 }
 
 // The upper limit spans every year that a time can be written in.
@@ -46,7 +48,12 @@ fn run(options: Options) -> (Verdict, Text) {
   forecast = read(options.forecast, harbor.read_forecast)
   ship = read(options.ship, harbor.read_ship)
   plan = read(options.plan, harbor.read_plan)
-  passage = Passage.new(channel, forecast, ship, plan) catch e { fail BadInput { message: "{e}" } }
+  given = Passage.new(channel, forecast, ship, plan) catch e { fail BadInput { message: "{e}" } }
+  passage = if options.draft is some(draft) {
+    given.at_draft(draft) catch e { fail BadInput { message: "--draft: {e}" } }
+  } else {
+    given
+  }
 
   departure = options.depart else plan.departure
   from = max(departure.seconds - options.hours * 3600, harbor.first_second)
