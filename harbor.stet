@@ -5,6 +5,7 @@ pub module
 
 import json
 import ./src/channel
+import ./src/drafts
 import ./src/forecast
 import ./src/instant
 import ./src/judgment
@@ -32,6 +33,11 @@ pub fn judge(passage: Passage, departure: Seconds) -> Judgment {
 // Returns the whole minutes from `from` to `to`, both included, that would be cleared.
 pub fn departure_windows(passage: Passage, from: Seconds, to: Seconds) -> List<Window> {
   windows.departure_windows(passage, from, to)
+}
+
+// Returns the drafts in the ship's loading that would be cleared, or none if none would.
+pub fn passing_drafts(passage: Passage, departure: Seconds) -> Drafts? fails DraftError {
+  drafts.passing_drafts(passage, departure)
 }
 
 // Puts into words what `judge` returned for this passage and departure.

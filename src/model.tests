@@ -2,6 +2,7 @@
 // from the inputs, and is a check on the proofs' specifications as well as on the code.
 import random { Rng }
 import ./channel { Channel, Margins, Percent, Stretch, TugRule }
+import ./drafts
 import ./forecast { CurrentReading, CurrentTable, Forecast, TideReading, TideTable }
 import ./instant { Instant }
 import ./judgment { Verdict }
@@ -284,4 +285,32 @@ test "a ship at another draft is judged like one given with those figures" (seed
   judged = judgment.judge(sample.passage().at_draft(draft), departure)
   expect judged == judgment.judge(by_hand(sample, draft).passage(), departure)
   expect judged.verdict == model_verdict(model(by_hand(sample, draft), departure))
+}
+
+// Returns how many ends of the loading are cut off, or none if no draft passes.
+fn compare_drafts(seed: u64) -> Int? {
+  var rng = random.new(seed)
+  sample = random_loaded_sample(edit rng)
+  departure = rng.below(30) * 60
+
+  tried = every_draft(sample)
+  cleared = tried.filter(draft => {
+    judgment.judge(by_hand(sample, draft).passage(), departure).verdict is :cleared
+  })
+
+  found = drafts.passing_drafts(sample.passage(), departure)
+  expect (found.map(range => range.deepest_cm - range.lightest_cm + 1) else 0) == cleared.size
+
+  range = found else return none
+  expect cleared.all(draft => range.has(draft))
+  [tried[0], tried[tried.size - 1]].count(draft => not range.has(draft))
+}
+
+test "the passing drafts are those found by trying every one" (seed: u64) {
+  _ = compare_drafts(seed)
+}
+
+test "the samples' loadings are cut at neither end, at one, at both and altogether" {
+  cuts = List.filled_by(600, seed => compare_drafts(u64(seed)))
+  for cut in [none, some(0), some(1), some(2)] { expect cuts.count(each => each == cut) >= 3 }
 }
