@@ -5,6 +5,7 @@ pub module
 
 import json
 import ./src/channel
+import ./src/deepest
 import ./src/drafts
 import ./src/forecast
 import ./src/instant
@@ -38,6 +39,18 @@ pub fn departure_windows(passage: Passage, from: Seconds, to: Seconds) -> List<W
 // Returns the drafts in the ship's loading that would be cleared, or none if none would.
 pub fn passing_drafts(passage: Passage, departure: Seconds) -> Drafts? fails DraftError {
   drafts.passing_drafts(passage, departure)
+}
+
+// Returns the deepest draft in the loading that has a window of at least `minutes` among the
+// departures from `from` to `to`, with each of its windows that's that long. It's none if no draft
+// has.
+pub fn deepest_draft(
+  passage: Passage,
+  from: Seconds,
+  to: Seconds,
+  minutes: WindowMinutes,
+) -> Deepest? fails DraftError {
+  deepest.deepest_draft(passage, from, to, minutes)
 }
 
 // Puts into words what `judge` returned for this passage and departure.
@@ -89,6 +102,7 @@ pub type CurrentFigures = limits.CurrentFigures
 pub type Clearance = limits.Clearance
 pub type Limit = limits.Limit
 pub type Window = windows.Window
+pub type Deepest = deepest.Deepest
 
 // Times.
 pub type Instant = instant.Instant
@@ -109,4 +123,5 @@ pub type Speed = timetable.Speed
 pub type WaterSpeed = limits.WaterSpeed
 pub type Percent = channel.Percent
 pub type GapMinutes = forecast.GapMinutes
+pub type WindowMinutes = deepest.WindowMinutes
 pub type Tugs = units.Tugs

@@ -2,6 +2,7 @@
 // from the inputs, and is a check on the proofs' specifications as well as on the code.
 import random { Rng }
 import ./channel { Channel, Margins, Percent, Stretch, TugRule }
+import ./deepest { Deepest, deepest_draft }
 import ./drafts
 import ./forecast { CurrentReading, CurrentTable, Forecast, TideReading, TideTable }
 import ./instant { Instant }
@@ -313,4 +314,31 @@ test "the passing drafts are those found by trying every one" (seed: u64) {
 test "the samples' loadings are cut at neither end, at one, at both and altogether" {
   cuts = List.filled_by(600, seed => compare_drafts(u64(seed)))
   for cut in [none, some(0), some(1), some(2)] { expect cuts.count(each => each == cut) >= 3 }
+}
+
+// Returns whether any draft has a long enough window.
+fn compare_deepest(seed: u64) -> Bool {
+  var rng = random.new(seed)
+  sample = random_loaded_sample(edit rng)
+  from = rng.below(1200) - 600
+  to = from + rng.below(3600)
+  minutes = rng.below(12)
+
+  var expected: Deepest? = none
+  for draft_cm in every_draft(sample) {
+    long = windows.departure_windows(by_hand(sample, draft_cm).passage(), from, to)
+      .filter(window => window.last / 60 - window.first / 60 >= minutes)
+    if not long.is_empty() { expected = Deepest { draft_cm, windows: long } }
+  }
+
+  expect deepest_draft(sample.passage(), from, to, minutes) == expected
+  expected is not none
+}
+
+test "the deepest draft and its windows are those found by trying every draft" (seed: u64) {
+  _ = compare_deepest(seed)
+}
+
+test "some samples have a long enough window, and some don't" {
+  expect 40 <= List.filled_by(200, seed => compare_deepest(u64(seed))).count(has => has) <= 160
 }

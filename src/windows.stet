@@ -45,7 +45,7 @@ pub fn departure_windows(passage: Passage, from: Seconds, to: Seconds) -> List<W
 
 // The next whole minute from `from` on that might pass. It skips those at which the first leg has
 // no tide, so a search's time goes with the data, and not with its span or with the table's holes.
-fn next_to_try(passage: Passage, from: Int) -> Int? {
+pub fn next_to_try(passage: Passage, from: Int) -> Int? {
   claim if result is some(minute) { minute >= from and minute % 60 == 0 }
   claim every departure: Seconds {
     if departure >= from and departure % 60 == 0 and safety.is_safe_throughout(passage, departure) {
