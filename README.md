@@ -43,6 +43,23 @@ Give the ship a loading, such as `"loading": {"lightest_cm": 1100, "deepest_cm":
 
 **This squat is an estimate, and trim isn't considered.**
 
+### How deep the ship may load
+
+`--deepest` adds two answers to the report. Both consider every whole centimeter of the loading, and
+neither depends on `--draft` or changes the exit code. With the loading above:
+
+```
+At this departure, drafts from 1322 to 1478 cm would pass.
+  At 1321 cm, High Bridge: 199 cm below the bridge at 14:42:07, 1 cm short
+  At 1479 cm, Outer Bar: 221 cm under the keel at 14:00:00, 1 cm short
+The deepest draft with a window of at least 30 min is 1487 cm:
+  2027-01-08T14:36:00+01:00 to 2027-01-08T15:07:00+01:00
+```
+
+The second is about the departures that `--hours` searches, and lists each window that's long
+enough. `--window 120` says how many minutes that is, from 0 to 1440 (30 by default). Those windows
+are for that draft only. A lighter ship may not fit under a bridge in them, so check it with `--draft`.
+
 ### When a table falls short
 
 A table that covers only part of the ship's stay in a stretch counts as missing, and the passage is

@@ -63,6 +63,23 @@ pub fn windows_text(windows: [Window], from: Seconds, to: Seconds, departure: In
   report.windows_text(windows, from, to, departure)
 }
 
+// Puts into words what `passing_drafts` returned for this passage and departure, with the reasons
+// for refusing the draft just beyond each end.
+pub fn drafts_text(passage: Passage, departure: Instant, passing: Drafts?) -> Text
+    fails DraftError {
+  report.drafts_text(passage, departure, passing)
+}
+
+// Puts into words what `deepest_draft` returned for this passage, in the departure's offset.
+pub fn deepest_text(
+  passage: Passage,
+  departure: Instant,
+  minutes: WindowMinutes,
+  found: Deepest?,
+) -> Text fails DraftError {
+  report.deepest_text(passage, departure, minutes, found)
+}
+
 // The four inputs.
 pub type Channel = channel.Channel
 pub type Forecast = forecast.Forecast

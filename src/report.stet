@@ -1,10 +1,13 @@
-// Puts a judgment and its windows into words. Times are given in the departure's offset from UTC.
+// Puts a judgment, its windows and the drafts that would pass into words. Times are given in the
+// departure's offset from UTC.
 import printf
 import unicode
+import ./deepest { Deepest, WindowMinutes }
 import ./instant { Instant, Seconds }
-import ./judgment { Judgment, Side, Verdict }
+import ./judgment { Judgment, Side, Verdict, judge }
 import ./limits { Clearance, Finding, Limit, Table }
 import ./passage { Leg, Passage }
+import ./ship { DraftError, Drafts }
 import ./windows { Window }
 
 table headline(verdict: Verdict) -> Str {
@@ -29,17 +32,25 @@ pub fn judgment_text(passage: Passage, departure: Instant, judgment: Judgment) -
   var lines: List<Text> = [
     "{headline(judgment.verdict)}: {passage.ship.name}{draft}, {passage.direction.name}, departing {departure}",
   ]
+  for reason in reasons(passage, departure, judgment) { lines.push("  {reason}") }
+  lines.push(tightest_line(passage, departure, judgment))
+  "{safe_lines(lines)}\n{stretch_table(passage, departure, judgment.findings)}"
+}
+
+// Names come from the inputs, and mustn't be able to forge a line or move the cursor.
+fn safe_lines(lines: [Text]) -> Text {
+  lines.map(line => "{printf.replace_control_chars(line)}\n").join("")
+}
+
+fn reasons(passage: Passage, departure: Instant, judgment: Judgment) -> List<Text> {
+  var found = List<Text>()
   for i, finding in judgment.findings {
     for problem in problems(finding, departure) {
-      lines.push("  {passage.legs[i].stretch.name}: {problem}")
+      found.push("{passage.legs[i].stretch.name}: {problem}")
     }
   }
 
-  lines.push(tightest_line(passage, departure, judgment))
-
-  // Names come from the inputs, and mustn't be able to forge a line or move the cursor.
-  summary = lines.map(line => printf.replace_control_chars(line)).join("\n")
-  "{summary}\n\n{stretch_table(passage, departure, judgment.findings)}"
+  found
 }
 
 fn problems(finding: Finding, departure: Instant) -> List<Text> {
@@ -142,9 +153,42 @@ pub fn windows_text(windows: [Window], from: Seconds, to: Seconds, departure: In
   search = span(from, to, departure)
   if windows.is_empty() { return "No departure from {search} would pass.\n" }
 
-  var text = "Of the departures from {search}, these would pass:\n"
-  for window in windows { text.add("  {span(window.first, window.last, departure)}\n") }
-  text
+  "Of the departures from {search}, these would pass:\n{window_lines(windows, departure)}"
+}
+
+// Also gives the reasons for refusing the draft just beyond each end, if that's in the loading.
+pub fn drafts_text(passage: Passage, departure: Instant, passing: Drafts?) -> Text
+    fails DraftError {
+  loading = passage.ship.loading else fail DraftError.no_loading
+  drafts = passing else return "At this departure, no draft from {loading} would pass.\n"
+
+  var lines: List<Text> = ["At this departure, drafts from {drafts} would pass."]
+  for draft_cm in [drafts.lightest_cm - 1, drafts.deepest_cm + 1] {
+    if not loading.has(draft_cm) { continue }
+
+    refused = passage.at_draft(draft_cm)
+    for reason in reasons(refused, departure, judge(refused, departure.seconds)) {
+      lines.push("  At {draft_cm} cm, {reason}")
+    }
+  }
+
+  safe_lines(lines)
+}
+
+pub fn deepest_text(
+  passage: Passage,
+  departure: Instant,
+  minutes: WindowMinutes,
+  deepest: Deepest?,
+) -> Text fails DraftError {
+  loading = passage.ship.loading else fail DraftError.no_loading
+  wanted = "a window of at least {minutes} min"
+  found = deepest else return "No draft from {loading} has {wanted}.\n"
+  "The deepest draft with {wanted} is {found.draft_cm} cm:\n{window_lines(found.windows, departure)}"
+}
+
+fn window_lines(windows: [Window], departure: Instant) -> Text {
+  windows.map(window => "  {span(window.first, window.last, departure)}\n").join("")
 }
 
 fn span(first: Seconds, last: Seconds, departure: Instant) -> Text {

@@ -1,4 +1,5 @@
 import ./channel { TugRule }
+import ./drafts
 import ./sample { Sample }
 
 fn Sample.report(self, offset: Int = 0) -> List<Text> {
@@ -138,4 +139,32 @@ test "a clearance with nothing to spare isn't short, and a keel in the mud is ne
 test "times before 1970 pass midnight in the same way" {
   expect clock(-1, Instant { seconds: -60 }) == "23:59:59"
   expect clock(0, Instant { seconds: -60 }) == "00:00:00+1d"
+}
+
+test "every reason is given for the draft beyond each end, and no name can forge a line" {
+  var sample = Sample.new()
+  sample.set_loading(699, 1083)
+  sample.channel.stretches[0].name = "x\ny"
+  sample.plan.stretches["x\ny"] =
+    sample.plan.stretches.swap_remove("bar") else panic("it's planned")
+  for edit stretch in sample.channel.stretches {
+    stretch.tug_rules = [TugRule { tugs: 2, draft_over_cm: 1082 }]
+  }
+
+  passage = sample.passage()
+  name = printf.replace_control_chars("x\ny")
+  expect drafts_text(passage, Instant { seconds: 0 }, drafts.passing_drafts(passage, 0)) == """
+    At this departure, drafts from 700 to 1082 cm would pass.
+      At 699 cm, reach: 199 cm below the bridge at 00:06:00, 1 cm short
+      At 1083 cm, {name}: 108 cm under the keel at 00:00:00, 1 cm short
+      At 1083 cm, {name}: 2 tugs needed, and 0 planned
+      At 1083 cm, reach: 2 tugs needed, and 1 planned
+
+    """
+}
+
+test "neither answer is worded for a ship with no loading" {
+  passage = Sample.new().passage()
+  expect drafts_text(passage, Instant { seconds: 0 }, none) fails :no_loading
+  expect deepest_text(passage, Instant { seconds: 0 }, 30, none) fails :no_loading
 }

@@ -2,7 +2,7 @@
 //
 // Reads the four JSON files, judges the passage and prints the report.
 import cli
-import harbor { Minute, Passage, Verdict }
+import harbor { Minute, Passage, Seconds, Verdict, WindowMinutes }
 import io
 import json
 import system
@@ -13,10 +13,12 @@ data Options {
   forecast: cli.File,
   ship: cli.File,
   plan: cli.File,
-  depart: Minute?,    // judge this departure in place of the plan's
+  depart: Minute?,  // judge this departure in place of the plan's
   hours: Hours = 12,  // look for departures this long before and after it
-  draft: Int?,        // judge the ship at this draft, which has to be within its loading
-}
+  draft: Int?,  // judge the ship at this draft, which has to be within its loading
+  deepest: Bool,  // say which drafts would pass, and the deepest that has a long enough window
+  window: WindowMinutes?,  // how long that window has to be (30 by default)
+} where deepest or window is none, "--window needs --deepest"
 
 Options is cli.Cli {
   channel as "CHANNEL"
@@ -25,10 +27,13 @@ Options is cli.Cli {
   plan as "PLAN"
   depart as "--depart TIME"
   draft as "--draft CM"
+  window as "--window MINUTES"
 }
 
 // The upper limit spans every year that a time can be written in.
 type Hours = Int where 0 <= it <= 100_000_000
+
+const default_window_minutes = 30
 
 data BadInput { message: Text }
 
@@ -58,13 +63,37 @@ fn run(options: Options) -> (Verdict, Text) {
   departure = options.depart else plan.departure
   from = max(departure.seconds - options.hours * 3600, harbor.first_second)
   to = min(departure.seconds + options.hours * 3600, harbor.last_second)
+  answers = if options.deepest {
+    minutes = options.window else default_window_minutes
+    draft_answers(given, departure, from, to, minutes) catch e {
+      fail BadInput { message: "--deepest: {e}" }
+    }
+  } else {
+    ""
+  }
+
   judged = harbor.judge(passage, departure.seconds)
   open = harbor.departure_windows(passage, from, to)
 
   text = harbor.judgment_text(passage, departure, judged)
     + "\n"
     + harbor.windows_text(open, from, to, departure)
+    + answers
   (judged.verdict, text)
+}
+
+fn draft_answers(
+  passage: Passage,
+  departure: Minute,
+  from: Seconds,
+  to: Seconds,
+  minutes: WindowMinutes,
+) -> Text {
+  passing = harbor.passing_drafts(passage, departure.seconds)
+  deepest = harbor.deepest_draft(passage, from, to, minutes)
+  "\n"
+    + harbor.drafts_text(passage, departure, passing)
+    + harbor.deepest_text(passage, departure, minutes, deepest)
 }
 
 fn main() -> u8 {
