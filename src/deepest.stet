@@ -7,7 +7,7 @@ import ./drafts { passing_drafts }
 import ./instant { Seconds }
 import ./passage { Passage }
 import ./ship { Draft, DraftError, Drafts }
-import ./windows { Window, departure_windows, next_to_try }
+import ./windows { Window, add_minute, next_to_try }
 
 // A window's length is its last minute less its first.
 pub type WindowMinutes = Int where 0 <= it <= 1440
@@ -25,17 +25,9 @@ pub fn deepest_draft(
 ) -> Deepest? fails DraftError {
   if passage.ship.loading is none { fail DraftError.no_loading }
 
-  draft_cm = try search(passage, from, to, minutes)
-  windows = departure_windows(passage.at_draft(draft_cm), from, to)
-  Deepest {
-    draft_cm,
-    windows: windows.filter(window => window.last - window.first >= minutes * 60),
-  }
-}
-
-fn search(passage: Passage, from: Seconds, to: Seconds, minutes: WindowMinutes) -> Draft? {
-  // `recent` has the drafts that pass at each of the minutes just before `untried`.
-  var deepest_cm = 0, recent = Deque<Drafts>(), untried: Int = from
+  // `recent` has the drafts that pass at each of the minutes just before `untried`. `starts` has
+  // the minutes from which the deepest draft so far passes for long enough.
+  var deepest_cm = 0, starts = List<Window>(), recent = Deque<Drafts>(), untried: Int = from
   while next_to_try(passage, untried) is some(minute) and minute <= to {
     if minute > untried { recent.clear() }
     untried = minute + 60
@@ -47,10 +39,21 @@ fn search(passage: Passage, from: Seconds, to: Seconds, minutes: WindowMinutes) 
 
     if recent.size > minutes { recent.pop_front() }
     recent.push_back(drafts)
-    if recent.size > minutes { deepest_cm = max(deepest_cm, deepest_in_all(recent) else 0) }
+    if recent.size <= minutes { continue }
+
+    draft_cm = deepest_in_all(recent) else continue
+    if draft_cm > deepest_cm {
+      deepest_cm = draft_cm
+      starts.clear()
+    }
+
+    if draft_cm == deepest_cm { add_minute(edit starts, minute - minutes * 60) }
   }
 
-  Draft.of(deepest_cm)
+  Deepest {
+    draft_cm: try Draft.of(deepest_cm),
+    windows: starts.map(run => Window { ..run, last: run.last + minutes * 60 }),
+  }
 }
 
 // The deepest draft that's in every one of these ranges.

@@ -65,7 +65,7 @@ fn is_cleared(passage: Passage, departure: Seconds) -> Bool {
   passage.legs.all(leg => is_clear(passage, leg, departure))
 }
 
-fn add_minute(edit windows: List<Window>, minute: Seconds) {
+pub fn add_minute(edit windows: List<Window>, minute: Seconds) {
   require minute % 60 == 0
   proved require every window in windows { window.last < minute }
   claim every departure: Seconds {

@@ -54,11 +54,11 @@ fn run(options: Options) -> (Verdict, Text) {
   ship = read(options.ship, harbor.read_ship)
   plan = read(options.plan, harbor.read_plan)
   given = Passage.new(channel, forecast, ship, plan) catch e { fail BadInput { message: "{e}" } }
-  passage = if options.draft is some(draft) {
-    given.at_draft(draft) catch e { fail BadInput { message: "--draft: {e}" } }
-  } else {
-    given
+  chosen = options.draft.map(draft => given.at_draft(draft)) catch e {
+    fail BadInput { message: "--draft: {e}" }
   }
+
+  passage: read Passage = chosen else given
 
   departure = options.depart else plan.departure
   from = max(departure.seconds - options.hours * 3600, harbor.first_second)
