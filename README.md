@@ -133,7 +133,28 @@ A `Judgment` has a `Finding` for each stretch, with the same figures and reasons
 `breaks(limit)` and `lacks(table)`. A limit that isn't broken may just be unknown, so only the verdict
 or `is_clear()` says that the ship is safe.
 
-A `Passage` can't be changed. To try another ship or plan, make a new one.
+A `Passage` can't be changed. To try another ship or plan, make a new one. For another draft:
+
+```stet
+// Judges the ship at another draft.
+pub fn judge_at(passage: Passage, draft_cm: Int, departure: harbor.Seconds) -> Judgment {
+  harbor.judge(passage.at_draft(draft_cm), departure)
+}
+
+// Returns the drafts that would pass at this departure, and the deepest that has a window of 30
+// minutes in the next day. Each is none if no draft will do.
+pub fn how_deep(passage: Passage, departure: harbor.Seconds) -> (harbor.Drafts?, harbor.Deepest?) {
+  (
+    harbor.passing_drafts(passage, departure),
+    harbor.deepest_draft(passage, departure, departure + 24 * 3600, 30),
+  )
+}
+```
+
+`drafts_text` and `deepest_text` put those two answers into words. All five calls fail with a
+`DraftError` if the ship has no loading, as `at_draft` does for a draft outside it. Always make them
+on the original passage. The one from `at_draft` has no loading, so that one estimate of squat is never
+built on another.
 
 ## What's proved, and what's only tested
 

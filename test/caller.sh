@@ -14,7 +14,7 @@ sed -n '/^```stet$/,/^```$/{/^```/!p;}' "$project/README.md" > src/sample.stet
 cp -R "$project/example" .
 cat > src/sample.tests <<'END'
 import json
-import port/harbor { Mismatch }
+import port/harbor { DraftError, Mismatch }
 
 const channel = embed "../example/channel.json"
 const tables = embed "../example/forecast.json"
@@ -31,6 +31,37 @@ test "a caller gets the verdict, the tightest point and the departures" {
 test "a caller can tell why its inputs were refused" {
   expect assess(channel, tables, ship, plan.replace("Basin", "Dock"))
     fails Mismatch.unknown_stretch("Dock")
+}
+
+fn passage_of(ship_text: [u8]) -> Passage {
+  Passage.new(
+    harbor.read_channel(channel),
+    harbor.read_forecast(tables),
+    harbor.read_ship(ship_text),
+    harbor.read_plan(plan),
+  )
+}
+
+fn loadable() -> Passage {
+  passage_of(ship.replace(`"name"`, `"loading": {"lightest_cm": 1100, "deepest_cm": 1550}, "name"`))
+}
+
+test "a caller can try another draft, and gets both answers as figures and as words" {
+  passage = loadable()
+  departure = harbor.read_plan(plan).departure
+  expect judge_at(passage, 1300, departure.seconds).verdict == :breaks_limits
+
+  (passing, deepest) = how_deep(passage, departure.seconds)
+  expect passing == harbor.Drafts { lightest_cm: 1322, deepest_cm: 1478 }
+  expect deepest.map(found => (found.draft_cm, found.windows.size)) == (1487, 1)
+  expect harbor.drafts_text(passage, departure, passing).contains("At 1479 cm, Outer Bar")
+  expect harbor.deepest_text(passage, departure, 30, deepest).contains("30 min is 1487 cm")
+}
+
+test "a caller is refused a missing loading, or a draft outside it" {
+  expect judge_at(passage_of(ship), 1345, 0) fails DraftError.no_loading
+  expect how_deep(passage_of(ship), 0) fails DraftError.no_loading
+  expect judge_at(loadable(), each(0, 1099, 1551), 0) fails DraftError.outside_loading(_)
 }
 
 test "a null isn't taken for a limit that was left out" {
@@ -69,6 +100,7 @@ END
 # A passage's times and order are worked out once, so they wouldn't follow a later change.
 refuse 'passage.direction = :outbound' readonly
 refuse 'passage.ship.length_m = 400' readonly
+refuse 'passage.ship.draft_cm = 1300' readonly
 refuse 'passage.legs[0].stretch.length_m = 1' readonly
 refuse 'passage = Passage { ..passage, direction: :outbound }' private-field
 refuse 'passage = Passage { ship: passage.ship, direction: :outbound, legs: passage.legs }' private-field
