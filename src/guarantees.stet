@@ -12,6 +12,7 @@ import ./inputs { Inputs }
 import ./instant { Seconds }
 import ./judgment { judge }
 import ./limits { CurrentFigures, Finding }
+import ./loading { is_same_ship }
 import ./motion
 import ./passage { Leg, Passage }
 import ./safety
@@ -40,6 +41,40 @@ pub proof fn a_cleared_ship_is_safe(inputs: Inputs, departure: Seconds, situatio
         if conditions(situation, inputs) is some(real) {
           limits_are_kept(inputs, passage, leg, departure, finding, real)
         }
+      }
+    }
+  }
+}
+
+// So does a ship that's cleared at another draft, with the hull, mast and squat that it has there.
+pub proof fn a_ship_cleared_at_another_draft_is_safe(
+  inputs: Inputs,
+  draft_cm: Int,
+  departure: Seconds,
+  situation: Situation,
+) {
+  require arises(situation, inputs, departure)
+  claim if Passage.new(inputs.channel, inputs.forecast, inputs.ship, inputs.plan) returns given
+      and given.at_draft(draft_cm) returns passage
+      and judge(passage, departure) returns judgment
+      and judgment.verdict is :cleared {
+    loaded = Inputs { ..inputs, ship: passage.ship }
+    loaded.ship.draft_cm == draft_cm
+      and is_same_ship(loaded.ship, inputs.ship)
+      and conditions(situation, loaded) is some(real)
+      and keeps_limits(real, loaded, loaded.route()[situation.leg])
+  } by {
+    if Passage.new(inputs.channel, inputs.forecast, inputs.ship, inputs.plan) returns given
+        and given.at_draft(draft_cm) returns passage
+        and judge(passage, departure) returns judgment
+        and judgment.verdict is :cleared {
+      loaded = Inputs { ..inputs, ship: passage.ship }
+      prove loaded.describe(passage)
+      leg = passage.legs[situation.leg]
+      finding = judgment.findings[situation.leg]
+      figures_bound_conditions(loaded, passage, departure, situation, finding)
+      if conditions(situation, loaded) is some(real) {
+        limits_are_kept(loaded, passage, leg, departure, finding, real)
       }
     }
   }

@@ -4,6 +4,7 @@ import ./channel { Channel, Margins, Stretch }
 import ./curve { Curve }
 import ./forecast { Forecast }
 import ./inputs { Inputs }
+import ./loading { can_float_at, is_same_passage, is_same_ship }
 import ./plan { Direction, Plan }
 import ./ship { DraftError, Ship, squat_curve, squat_matches }
 import ./timetable { Occupancy, Run }
@@ -17,6 +18,11 @@ pub type Passage {
   pub readonly legs: List<Leg>,
   pub readonly is_at_chosen_draft: Bool = false,  // whether it came from `at_draft`
 } where legs.size > 0
+  claim every leg in @legs { has_squat_of(leg, @ship) }
+
+pub spec fn has_squat_of(leg: Leg, ship: Ship) -> Bool {
+  ship.squat.get(leg.stretch.squat) is some(table) and squat_matches(table, leg.squat)
+}
 
 // One stretch, with all that's needed to judge this ship in it.
 pub type Leg {
@@ -122,6 +128,23 @@ pub fn Passage.new(channel: Channel, forecast: Forecast, ship: Ship, plan: Plan)
 // The same passage, with the ship at any draft in its loading. The result's ship has no loading, so
 // ask the original for each other draft.
 pub fn Passage.at_draft(self, draft_cm: Int) -> Passage fails DraftError {
+  claim succeeds == can_float_at(@ship, draft_cm)
+  claim if succeeds { result.ship.draft_cm == draft_cm }
+  claim if succeeds {
+    is_same_ship(result.ship, @ship) and is_same_passage(result, self)
+  }
+
+  // The mast is never taken to shrink, nor any row of a squat table.
+  claim if succeeds {
+    result.ship.draft_cm + result.ship.air_draft_cm == @ship.draft_cm + @ship.air_draft_cm
+  }
+
+  claim if succeeds {
+    every i, leg in @legs {
+      every j, point in leg.squat.points { result.legs[i].squat.points[j].y >= point.y }
+    }
+  }
+
   ship = @ship.at_draft(draft_cm)
   squats = shared_curves(ship.squat, squat_curve)
   legs = @legs.map(leg => Leg {

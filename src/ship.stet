@@ -1,6 +1,7 @@
 // A ship's dimensions, and how far its hull sinks at speed.
 import json { Json }
 import ./curve { Curve, Point }
+import ./loading { can_float_at, is_row_at, is_same_ship }
 import ./units { Centimeters, Knots, Meters }
 
 // No ship measures 0 below or above the waterline, but exports write that for a figure that they
@@ -54,6 +55,9 @@ fn keeps_squat_in_range(loading: Drafts?, given_cm: Draft, squat: Map<Text, Squa
 // Estimates the squat at `draft_cm` from a row that's for `given_cm`. A lighter ship gets no
 // credit.
 pub fn squat_at_draft(squat_cm: Centimeters, given_cm: Draft, draft_cm: Draft) -> Int {
+  claim is_row_at(result, squat_cm, given_cm, draft_cm)
+  claim result >= squat_cm
+
   if draft_cm <= given_cm { squat_cm } else { (squat_cm * draft_cm).ceil_div(given_cm) }
 }
 
@@ -71,8 +75,11 @@ pub DraftError is Shown {
 // The ship with the figures that it would have at another draft. It has no loading, so that one
 // estimate of squat is never built on another.
 internal fn Ship.at_draft(self, draft_cm: Int) -> Ship fails DraftError {
-  loading = @loading else fail DraftError.no_loading
-  if not loading.has(draft_cm) { fail DraftError.outside_loading(loading) }
+  claim succeeds == can_float_at(self, draft_cm)
+  claim if succeeds { result.draft_cm == draft_cm and is_same_ship(result, self) }
+
+  drafts = @loading else fail DraftError.no_loading
+  if not drafts.has(draft_cm) { fail DraftError.outside_loading(drafts) }
 
   var squat = Map<Text, SquatTable>()
   for name, table in @squat {
