@@ -158,9 +158,10 @@ built on another.
 
 ## What's proved, and what's only tested
 
-The proofs run from the four inputs, once they've been read, to what `judge` and `departure_windows`
-return. They take the world to be as [NOTES.md](NOTES.md) describes it: tables run straight between
-readings, and the ship keeps its planned speeds. They cover calls that return.
+The proofs run from the four inputs, once they've been read, to what `judge`, `departure_windows`,
+`passing_drafts` and `deepest_draft` return. They take the world to be as [NOTES.md](NOTES.md)
+describes it: tables run straight between readings, the ship keeps its planned speeds, and its squat
+at another draft is as estimated. They cover calls that return.
 
 **Proved of the real hull and the supplied tables, with no rounding**
 ([src/guarantees.stet](src/guarantees.stet)). At every instant from when the bow enters a stretch
@@ -168,6 +169,7 @@ until the stern leaves it, and at every speed that the ship makes in that time:
 
 - If the passage is cleared, the tide, current and squat tables all cover that instant and speed, the
   keel and mast have the port's margins, the current is within its limit and there are enough tugs.
+  That also holds of a ship that's cleared at another draft, with the figures that it has there.
 - Cleared or not, and whichever tables fall short, the ship has at least the keel and bridge
   clearances that are given for that stretch, and meets no more than the current that's given. The
   keel "even without squat" isn't one of those clearances.
@@ -196,9 +198,21 @@ until the stern leaves it, and at every speed that the ship makes in that time:
   give. Ties go to the stretch sailed first, and then to the keel.
 - The windows hold just those whole minutes of the search that would be cleared.
 
+**Proved of other drafts** ([src/loading.stet](src/loading.stet)):
+
+- A ship can be judged at just the drafts in its loading. Its height from keel to masthead stays the
+  same, each squat row follows the rule above and never shrinks, and nothing else changes in any
+  stretch's times, tables, margins or tugs.
+- The drafts offered for a departure are just those in the loading that would be cleared then.
+- The deepest draft is in the loading and has a long enough window in the search, and no deeper draft
+  in the loading has one. If none is given, no draft has one. The windows given are just that draft's
+  long enough ones, in order, and every minute of them would be cleared at that draft.
+
 **Only tested:**
 
-- Reading the inputs and the options, including that a `null` or a misspelled field is refused.
+- Reading the inputs and the options, including that a `null`, a misspelled field or a loading that
+  doesn't fit the ship is refused.
+- That the command's two answers ignore `--draft`, and the reasons listed for the draft beyond each end.
 - Choosing the span that the command searches, and passing a caller's arguments on in harbor.stet.
 - That a search skips the holes in a table quickly.
 - Putting the results into words, including the order of the reasons, the `?` cells, times of day
@@ -210,5 +224,6 @@ until the stern leaves it, and at every speed that the ship makes in that time:
 **Checked at run time:** numbers' ranges and the order of tables, as the inputs are read or built.
 
 Tests also compare verdicts, reasons, tightest margins and windows with a model that sails random
-harbors a second at a time. Searching a year of six-minute readings over 50 stretches takes about
-five seconds.
+harbors a second at a time, and compare both answers on drafts with trying every draft in turn.
+Searching a year of six-minute readings over 50 stretches takes about five seconds. With `--deepest`,
+the widest loading and the longest window, it takes about 25.

@@ -142,6 +142,54 @@ proof fn closest_ceiling(curve: Curve, from: Int, to: Int, ceiling: Int) {
   claim every level: Int { curve.stays_below(from, to, level) == (level >= ceiling) }
 }
 
+pub proof fn stays_below_sooner(curve: Curve, from: Int, sooner: Int, to: Int, level: Int) {
+  require sooner <= to, curve.stays_below(from, to, level)
+  claim curve.stays_below(from, sooner, level)
+}
+
+// From its start to `x`, a curve is highest at one of its points, or else at `x`.
+pub proof fn highest_up_to(curve: Curve, x: Int, next: Int, level: Int) {
+  spec a = curve.points[next - 1]
+  spec b = curve.points[next]
+
+  require 1 <= next < curve.points.size, a.x <= x <= b.x
+
+  claim curve.stays_below(curve.points[0].x, x, level)
+    == ((every j in 0..next { curve.points[j].y <= level })
+      and scaled_height(a, b, x) <= level * (b.x - a.x))
+
+  start = curve.points[0].x
+  prove every j in 0..curve.points.size {
+    every k in 0..j { curve.points[k].x < curve.points[j].x }
+  }
+
+  prove every j in 1..next {
+    line_stays_below(curve.points[j - 1], curve.points[j], start, x, level)
+      == (curve.points[j - 1].y <= level and curve.points[j].y <= level)
+  } by {
+    highest_on_line(curve.points[j - 1], curve.points[j], start, x, level)
+  }
+
+  highest_on_line(a, b, start, x, level)
+  prove every j in next + 1..curve.points.size {
+    if scaled_height(a, b, x) <= level * (b.x - a.x) {
+      line_stays_below(curve.points[j - 1], curve.points[j], start, x, level)
+    }
+  } by {
+    if curve.points[j - 1].x <= x {
+      highest_on_line(curve.points[j - 1], curve.points[j], start, x, level)
+    }
+  }
+}
+
+proof fn highest_on_line(a: Point, b: Point, from: Int, to: Int, level: Int) {
+  require from <= a.x < b.x, a.x <= to
+  claim line_stays_below(a, b, from, to, level)
+    == (a.y <= level and scaled_height(a, b, min(to, b.x)) <= level * (b.x - a.x))
+
+  prove scaled_height(a, b, a.x) == a.y * (b.x - a.x)
+}
+
 // The extremes of the part of the line from `a` to `b` that lies between `from` and `to`.
 fn line_extremes(a: Point, b: Point, from: Int, to: Int) -> Extremes {
   require a.x < b.x, from <= to, from <= b.x, a.x <= to

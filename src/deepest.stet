@@ -3,11 +3,15 @@
 // A draft can have one when a lighter draft doesn't, because of a bridge, so the loading can't be
 // searched by halves. This finds the drafts that pass at each minute, and then those that pass at
 // enough minutes in a row.
+part proofs/deepest
+
 import ./drafts { passing_drafts }
-import ./instant { Seconds }
+import ./instant { Seconds, last_second }
+import ./loading { are_long_windows, are_passing, can_float_at, is_same_passage, stays_open }
 import ./passage { Passage }
+import ./safety
 import ./ship { Draft, DraftError, Drafts }
-import ./windows { Window, add_minute, next_to_try }
+import ./windows { Window, add_minute, next_to_try, offers }
 
 // A window's length is its last minute less its first.
 pub type WindowMinutes = Int where 0 <= it <= 1440
@@ -23,45 +27,120 @@ pub fn deepest_draft(
   to: Seconds,
   minutes: WindowMinutes,
 ) -> Deepest? fails DraftError {
+  claim succeeds == (passage.ship.loading is not none)
+
+  // No deeper draft has a long enough window.
+  claim if succeeds {
+    every loaded: Passage, start: Seconds {
+      if is_same_passage(loaded, passage) and stays_open(loaded, start, minutes, from, to) {
+        result is some(found) and loaded.ship.draft_cm <= found.draft_cm
+      }
+    }
+  }
+
+  // This one has, and its long enough windows are all given, whole and in order.
+  claim if succeeds and result is some(found) {
+    can_float_at(passage.ship, found.draft_cm)
+      and found.windows.size > 0
+      and every loaded: Passage {
+        if is_same_passage(loaded, passage) and loaded.ship.draft_cm == found.draft_cm {
+          are_long_windows(found.windows, loaded, minutes, from, to)
+        }
+      }
+  }
+
   if passage.ship.loading is none { fail DraftError.no_loading }
 
-  // `recent` has the drafts that pass at each of the minutes just before `untried`. `starts` has
-  // the minutes from which the deepest draft so far passes for long enough.
-  var deepest_cm = 0, starts = List<Window>(), recent = Deque<Drafts>(), untried: Int = from
+  best = search(passage, minutes, from, to)
+  windows = best.starts.map(run => Window { ..run, last: run.last + minutes * 60 })
+  proof starts_give_windows(best, windows, passage, minutes, from, to)
+  Deepest { draft_cm: try Draft.of(best.draft_cm), windows }
+}
+
+// The deepest draft so far, which is 0 at first, and the minutes from which it passes for long
+// enough.
+data Best { draft_cm: Int = 0, starts: List<Window> = [] }
+
+fn Best.consider(edit self, draft_cm: Draft, start: Seconds) {
+  require start % 60 == 0
+  proved require every run in @starts { run.last < start }
+  claim @has_considered(old self, draft_cm, start)
+
+  if draft_cm > @draft_cm { self = Best { draft_cm } }
+  if draft_cm == @draft_cm { add_minute(edit @starts, start) }
+}
+
+fn search(passage: Passage, minutes: WindowMinutes, from: Seconds, to: Seconds) -> Best {
+  require passage.ship.loading is not none
+  claim succeeds and result.holds_before(after_every_search, passage, minutes, from, to)
+
+  // `recent` has the drafts that pass at each of the minutes just before `untried`.
+  var best = Best {}, recent = Deque<Drafts>(), untried: Int = from
   while next_to_try(passage, untried) is some(minute) and minute <= to {
-    if minute > untried { recent.clear() }
-    untried = minute + 60
+    spec first = untried - recent.size * 60
 
-    drafts = passing_drafts(passage, minute) else {
+    invariant recent.size <= minutes and from <= first
+    invariant recent.size == 0 or untried % 60 == 0
+    invariant untried <= last_second + 60
+    invariant are_passing_from(first, recent, passage)
+    invariant best.holds_before(first, passage, minutes, from, to)
+
+    passing = passing_drafts(passage, minute)
+    if minute > untried or passing is none {
+      spec reopens = if passing is none { minute + 60 } else { minute }
+      proof skips_closed_minutes(best, first, untried, reopens, passage, minutes, from, to)
       recent.clear()
-      continue
     }
 
-    if recent.size > minutes { recent.pop_front() }
-    recent.push_back(drafts)
-    if recent.size <= minutes { continue }
-
-    draft_cm = deepest_in_all(recent) else continue
-    if draft_cm > deepest_cm {
-      deepest_cm = draft_cm
-      starts.clear()
+    untried = minute + 60
+    recent.push_back(passing else continue)
+    if recent.size > minutes {
+      spec before = best
+      start = minute - minutes * 60
+      deepest = deepest_in_all(recent)
+      if deepest is some(draft_cm) { best.consider(draft_cm, start) }
+      proof open_just_where_all_pass(start, recent, passage, minutes, from, to)
+      proof takes_a_step(before, best, start, deepest, passage, minutes, from, to)
+      recent.pop_front()
     }
-
-    if draft_cm == deepest_cm { add_minute(edit starts, minute - minutes * 60) }
   }
 
-  Deepest {
-    draft_cm: try Draft.of(deepest_cm),
-    windows: starts.map(run => Window { ..run, last: run.last + minutes * 60 }),
-  }
+  proof skips_closed_minutes(
+    best,
+    untried - recent.size * 60,
+    untried,
+    after_every_search,
+    passage,
+    minutes,
+    from,
+    to,
+  )
+  best
 }
 
 // The deepest draft that's in every one of these ranges.
 fn deepest_in_all(ranges: Deque<Drafts>) -> Draft? {
   require ranges.size > 0
+  claim if result is some(draft) {
+    every k in 0..ranges.size { ranges[k].has(draft) }
+  }
+
+  claim every draft: Draft {
+    if every k in 0..ranges.size { ranges[k].has(draft) } {
+      result is some(deepest) and draft <= deepest
+    }
+  }
 
   var lightest_cm = ranges[0].lightest_cm, deepest_cm = ranges[0].deepest_cm
-  for drafts in ranges {
+  for i in 0..ranges.size {
+    invariant every k in 0..i {
+      ranges[k].lightest_cm <= lightest_cm and deepest_cm <= ranges[k].deepest_cm
+    }
+
+    invariant any k in 0..ranges.size { ranges[k].lightest_cm == lightest_cm }
+    invariant any k in 0..ranges.size { ranges[k].deepest_cm == deepest_cm }
+
+    drafts = ranges[i]
     lightest_cm = max(lightest_cm, drafts.lightest_cm)
     deepest_cm = min(deepest_cm, drafts.deepest_cm)
   }

@@ -1,8 +1,11 @@
 // What it means for a ship to be at another draft. This is part of the specification, like
 // safety.stet, and calls none of the code.
 import ./curve { Curve }
+import ./instant { Seconds }
 import ./passage { Leg, Passage }
-import ./ship { Ship, SquatTable }
+import ./safety
+import ./ship { Drafts, Ship, SquatTable }
+import ./windows { Window }
 
 pub spec fn can_float_at(ship: Ship, draft: Int) -> Bool {
   ship.loading is some(drafts) and drafts.lightest_cm <= draft <= drafts.deepest_cm
@@ -63,5 +66,55 @@ pub spec fn is_same_passage(loaded: Passage, passage: Passage) -> Bool {
     and loaded.legs.size == passage.legs.size
     and every i, leg in passage.legs {
       is_leg_at(loaded.legs[i], leg, passage.ship.draft_cm, loaded.ship.draft_cm)
+    }
+}
+
+pub spec fn includes(drafts: Drafts?, draft: Int) -> Bool {
+  drafts is some(range) and range.lightest_cm <= draft <= range.deepest_cm
+}
+
+// Whether `drafts` has just those drafts in the loading at which the ship is safe.
+pub spec fn are_passing(drafts: Drafts?, passage: Passage, departure: Int) -> Bool {
+  (if drafts is some(range) {
+    can_float_at(passage.ship, range.lightest_cm) and can_float_at(passage.ship, range.deepest_cm)
+  })
+    and every loaded: Passage {
+      if is_same_passage(loaded, passage) {
+        includes(drafts, loaded.ship.draft_cm) == safety.is_safe_throughout(loaded, departure)
+      }
+    }
+}
+
+// Whether the ship is safe at `start` and at each of the next `minutes` whole minutes, all of which
+// are from `from` to `to`.
+pub spec fn stays_open(passage: Passage, start: Int, minutes: Int, from: Int, to: Int) -> Bool {
+  start % 60 == 0
+    and from <= start
+    and start + minutes * 60 <= to
+    and every departure in start..start + minutes * 60 + 1 {
+      if departure % 60 == 0 { safety.is_safe_throughout(passage, departure) }
+    }
+}
+
+// Whether `windows` has, in order, just the ship's windows of at least `minutes` from `from` to
+// `to`.
+pub spec fn are_long_windows(
+  windows: [Window],
+  passage: Passage,
+  minutes: Int,
+  from: Int,
+  to: Int,
+) -> Bool {
+  (every window in windows {
+    window.last - window.first >= minutes * 60
+      and stays_open(passage, window.first, (window.last - window.first) / 60, from, to)
+  })
+    and (every i in 1..windows.size { windows[i - 1].last + 60 < windows[i].first })
+    and every start: Seconds {
+      if stays_open(passage, start, minutes, from, to) {
+        any window in windows {
+          window.first <= start and start + minutes * 60 <= window.last
+        }
+      }
     }
 }

@@ -48,7 +48,9 @@ pub fn departure_windows(passage: Passage, from: Seconds, to: Seconds) -> List<W
 pub fn next_to_try(passage: Passage, from: Int) -> Int? {
   claim if result is some(minute) { minute >= from and minute % 60 == 0 }
   claim every departure: Seconds {
-    if departure >= from and departure % 60 == 0 and safety.is_safe_throughout(passage, departure) {
+    if departure >= from
+        and departure % 60 == 0
+        and safety.reaches(:tide, passage, passage.legs[0], departure) {
       result is some(minute) and minute <= departure
     }
   }
