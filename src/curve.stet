@@ -170,14 +170,9 @@ pub proof fn highest_up_to(curve: Curve, x: Int, next: Int, level: Int) {
     highest_on_line(curve.points[j - 1], curve.points[j], start, x, level)
   }
 
-  highest_on_line(a, b, start, x, level)
   prove every j in next + 1..curve.points.size {
     if scaled_height(a, b, x) <= level * (b.x - a.x) {
       line_stays_below(curve.points[j - 1], curve.points[j], start, x, level)
-    }
-  } by {
-    if curve.points[j - 1].x <= x {
-      highest_on_line(curve.points[j - 1], curve.points[j], start, x, level)
     }
   }
 }
@@ -186,8 +181,6 @@ proof fn highest_on_line(a: Point, b: Point, from: Int, to: Int, level: Int) {
   require from <= a.x < b.x, a.x <= to
   claim line_stays_below(a, b, from, to, level)
     == (a.y <= level and scaled_height(a, b, min(to, b.x)) <= level * (b.x - a.x))
-
-  prove scaled_height(a, b, a.x) == a.y * (b.x - a.x)
 }
 
 // The extremes of the part of the line from `a` to `b` that lies between `from` and `to`.

@@ -80,8 +80,6 @@ fn search(passage: Passage, minutes: WindowMinutes, from: Seconds, to: Seconds) 
     spec first = untried - recent.size * 60
 
     invariant recent.size <= minutes and from <= first
-    invariant recent.size == 0 or untried % 60 == 0
-    invariant untried <= last_second + 60
     invariant are_passing_from(first, recent, passage)
     invariant best.holds_before(first, passage, minutes, from, to)
 
@@ -95,12 +93,10 @@ fn search(passage: Passage, minutes: WindowMinutes, from: Seconds, to: Seconds) 
     untried = minute + 60
     recent.push_back(passing else continue)
     if recent.size > minutes {
-      spec before = best
       start = minute - minutes * 60
       deepest = deepest_in_all(recent)
       if deepest is some(draft_cm) { best.consider(draft_cm, start) }
       proof open_just_where_all_pass(start, recent, passage, minutes, from, to)
-      proof takes_a_step(before, best, start, deepest, passage, minutes, from, to)
       recent.pop_front()
     }
   }
@@ -138,7 +134,6 @@ fn deepest_in_all(ranges: Deque<Drafts>) -> Draft? {
     }
 
     invariant any k in 0..ranges.size { ranges[k].lightest_cm == lightest_cm }
-    invariant any k in 0..ranges.size { ranges[k].deepest_cm == deepest_cm }
 
     drafts = ranges[i]
     lightest_cm = max(lightest_cm, drafts.lightest_cm)

@@ -100,13 +100,7 @@ fn deepest_for_tugs(leg: Leg, passage: Passage, current: Knots) -> Int {
   }
 
   var deepest_cm = Int.max_value()
-  for i, rule in leg.stretch.tug_rules {
-    invariant every draft: Draft {
-      (draft <= deepest_cm) == every j in 0..i {
-        allows(leg.stretch.tug_rules[j], draft, leg, passage, current)
-      }
-    }
-
+  for rule in leg.stretch.tug_rules {
     at_any_draft = TugRule { ..rule, draft_over_cm: none }
     if rule.tugs > leg.tugs and at_any_draft.applies(passage.ship, current) {
       deepest_cm = min(deepest_cm, rule.draft_over_cm else 0)
@@ -136,7 +130,6 @@ fn Keel.clearing(self, drafts: Drafts) -> Drafts? {
 
   var clear = drafts.lightest_cm, too_deep = drafts.deepest_cm
   while too_deep - clear > 1 {
-    invariant drafts.lightest_cm <= clear < too_deep <= drafts.deepest_cm
     invariant @clears(clear) and not @clears(too_deep)
 
     middle = (clear + too_deep) / 2
@@ -164,9 +157,7 @@ fn Squat.of(curve: Curve, speed: Int, given_cm: Draft) -> Squat {
 
   var next = 1, most_cm = curve.points[0].y
   while curve.points[next].x < speed {
-    invariant 1 <= next < curve.points.size
     invariant every j in 0..next { curve.points[j].y <= most_cm }
-    invariant any j in 0..next { curve.points[j].y == most_cm }
 
     most_cm = max(most_cm, curve.points[next].y)
     next += 1

@@ -77,16 +77,6 @@ proof fn skips_closed_minutes(
   }
 
   claim best.holds_before(reopens, passage, minutes, from, to)
-
-  prove every loaded: Passage, start: Seconds {
-    if is_same_passage(loaded, passage) and first <= start < reopens {
-      not stays_open(loaded, start, minutes, from, to)
-    }
-  } by {
-    prove if stays_open(loaded, start, minutes, from, to) {
-      safety.is_safe_throughout(loaded, max(start, closes))
-    }
-  }
 }
 
 proof fn open_just_where_all_pass(
@@ -104,49 +94,7 @@ proof fn open_just_where_all_pass(
       stays_open(loaded, start, minutes, from, to)
         == every k in 0..ranges.size { ranges[k].has(loaded.ship.draft_cm) }
     }
-  } by {
-    prove every k in 0..ranges.size {
-      ranges[k].has(loaded.ship.draft_cm) == safety.is_safe_throughout(loaded, start + k * 60)
-    }
-
-    prove every minute in start..start + minutes * 60 + 1 {
-      if minute % 60 == 0 {
-        ranges[(minute - start) / 60].has(loaded.ship.draft_cm)
-          == safety.is_safe_throughout(loaded, minute)
-      }
-    }
   }
-}
-
-// `deepest` is the deepest draft that passes for long enough from `start`.
-proof fn takes_a_step(
-  before: Best,
-  after: Best,
-  start: Seconds,
-  deepest: Draft?,
-  passage: Passage,
-  minutes: WindowMinutes,
-  from: Seconds,
-  to: Seconds,
-) {
-  require start % 60 == 0, before.holds_before(start, passage, minutes, from, to)
-  require if deepest is some(draft) {
-    can_float_at(passage.ship, draft) and after.has_considered(before, draft, start)
-  } else {
-    after == before
-  }
-
-  require every loaded: Passage {
-    if is_same_passage(loaded, passage) {
-      if stays_open(loaded, start, minutes, from, to) {
-        deepest is some(draft) and loaded.ship.draft_cm <= draft
-      } else {
-        deepest != loaded.ship.draft_cm
-      }
-    }
-  }
-
-  claim after.holds_before(start + 60, passage, minutes, from, to)
 }
 
 proof fn starts_give_windows(
@@ -211,8 +159,6 @@ proof fn widens_starts(
       every k in 0..j { starts[k].last + 60 < starts[j].first }
     }
 
-    prove not offers(starts, next)
-    prove offers(starts, starts[i - 1].last) and offers(starts, starts[i].first)
     prove if windows[i - 1].last + 60 >= windows[i].first {
       stays_open(passage, next, minutes, from, to)
     }

@@ -97,7 +97,6 @@ proof fn keel_follows_draft(
       from = departure + leg.occupancy.enters
       to = departure + leg.occupancy.leaves
       floats_just_with_room(loaded, other, from, to, tide.lowest_cm, speed, squat_cm)
-      prove keel.margins.under_keel(draft) == safety.keel_margin(loaded, other)
     }
   }
 }
@@ -132,10 +131,6 @@ proof fn floats_just_with_room(
   } by {
     stays_below_sooner(leg.squat, 0, speed, faster, sinkage)
   }
-
-  prove if passage.ship.draft_cm + squat_cm + margin <= leg.stretch.depth_cm + tide_cm {
-    safety.floats_with(speed, squat_cm, margin, passage, leg, from, to)
-  }
 }
 
 proof fn squat_is_exact(
@@ -157,15 +152,6 @@ proof fn squat_is_exact(
   prove every j in 0..next {
     grown.points[j].y <= most_cm
       and if curve.points[j].y == squat.most_cm { grown.points[j].y == most_cm }
-  } by {
-    rows_keep_order(
-      grown.points[j].y,
-      curve.points[j].y,
-      most_cm,
-      squat.most_cm,
-      squat.given_cm,
-      draft,
-    )
   }
 
   slower_cm = squat_at_draft(squat.slower_cm, squat.given_cm, draft)
@@ -221,7 +207,6 @@ proof fn a_lighter_keel_clears(keel: Keel) {
     if lighter <= deeper and keel.clears(deeper) { keel.clears(lighter) }
   } by {
     squat_grows(keel.squat, lighter, deeper)
-    prove keel.margins.under_keel(lighter) <= keel.margins.under_keel(deeper)
   }
 }
 
@@ -229,6 +214,7 @@ proof fn squat_grows(squat: Squat, lighter: Draft, deeper: Draft) {
   require lighter <= deeper
   claim squat.at(lighter) <= squat.at(deeper)
 
+  // Each of the three rows grows with the draft, and so does the line between the last two.
   row_grows(squat.most_cm, squat.given_cm, lighter, deeper)
   row_grows(squat.slower_cm, squat.given_cm, lighter, deeper)
   row_grows(squat.faster_cm, squat.given_cm, lighter, deeper)
@@ -254,5 +240,4 @@ proof fn line_rises(a: Int, b: Int, higher_a: Int, higher_b: Int, along: Int, sp
 
   higher = higher_a + ((higher_b - higher_a) * along).ceil_div(span)
   rounds_up(a, b, along, span, higher)
-  rounds_up(higher_a, higher_b, along, span, higher)
 }
