@@ -47,10 +47,6 @@ None.
   spare over its margin. Ties go to the stretch sailed first, then the keel, then the earliest
   reading or end of the ship's stay. If any table falls short, it's labeled "Tightest point that
   could be measured", and with no clearance in the table it's "unknown".
-- At another draft, the air draft falls by as much as the draft grows. Percentage margins and tug
-  rules follow the new draft, and the planned speeds and tugs stay.
-- Deeper than `draft_cm`, each squat row grows in proportion to the draft, rounded up to a whole
-  centimeter. Lighter, the rows stay as given.
 - A loading has to enclose `draft_cm`, and keep the air draft and every squat row in range at both
   ends. That goes for a squat table that no stretch uses, too.
 - `--draft` names the draft in the report's first line even if it's the ship's own.

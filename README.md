@@ -60,6 +60,8 @@ The second is about the departures that `--hours` searches, and lists each windo
 enough. `--window 120` says how many minutes that is, from 0 to 1440 (30 by default). Those windows
 are for that draft only. A lighter ship may not fit under a bridge in them, so check it with `--draft`.
 
+`--draft` or `--deepest` for a ship with no loading is bad input, as is `--window` without `--deepest`.
+
 ### When a table falls short
 
 A table that covers only part of the ship's stay in a stretch counts as missing, and the passage is
