@@ -19,6 +19,8 @@ None.
 10. Changing the draft never changes the height from keel to masthead, and never lessens the squat
     that the ship's tables give.
 11. No draft outside the ship's loading is ever cleared or offered.
+12. A ship that's cleared with a cut keeps its margins however much of the cut comes: under the keel
+    if all of it does, and below every bridge if none does.
 
 ## Other rules
 - Tides run straight between readings. Readings more than an hour apart count as missing data,
@@ -50,4 +52,6 @@ None.
 - A loading has to enclose `draft_cm`, and keep the air draft and every squat row in range at both
   ends. That goes for a squat table that no stretch uses, too.
 - `--draft` names the draft in the report's first line even if it's the ship's own.
+- A cut is never credited to the clearance below a bridge, since it may not come.
+- A second cut on the same passage takes the place of the first. They don't add up.
 - A window's length is its last minute less its first, counting only the part inside the search.
