@@ -101,6 +101,7 @@ pub type Direction = plan.Direction
 pub type Step = plan.Step
 
 // `Passage.new` joins the four, or fails with a Mismatch. `at_draft` may fail with a DraftError.
+// `with_cut` allows for a tide that falls short.
 pub type Passage = passage.Passage
 pub type Mismatch = passage.Mismatch
 pub type DraftError = ship.DraftError
@@ -132,6 +133,8 @@ pub const last_second = instant.last_second
 pub type Centimeters = units.Centimeters
 pub type Draft = ship.Draft
 pub type Level = units.Level
+pub type Cut = units.Cut
+pub type LowTide = limits.LowTide
 pub type Gap = limits.Gap
 pub type Meters = units.Meters
 pub type Knots = units.Knots

@@ -43,6 +43,7 @@ test "the largest and smallest inputs are judged and reported" {
   flow: Flow = each(-10_000, 0, 10_000)
 
   var sample = Sample.new()
+  sample.cut_cm = each(none, some(500))
   sample.swing(start, level, flow)
   sample.ship.length_m = length
   sample.ship.draft_cm = max(size_cm, 1)

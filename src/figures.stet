@@ -31,11 +31,12 @@ pub spec fn is_true_tide(
   to: Int,
 ) -> Bool {
   keel = tide.keel_without_squat
+  predicted_cm = tide.lowest_cm + safety.cut(passage)
 
-  (every cm: Int { leg.tide.stays_above(from, to, cm) == (cm <= tide.lowest_cm) })
+  (every cm: Int { leg.tide.stays_above(from, to, cm) == (cm <= predicted_cm) })
     and keel.actual_cm == leg.stretch.depth_cm + tide.lowest_cm - passage.ship.draft_cm
     and keel.required_cm == safety.keel_margin(passage, leg)
-    and leg.tide.dips_to(from, to, keel.at, tide.lowest_cm)
+    and leg.tide.dips_to(from, to, keel.at, predicted_cm)
     and has_true_overhead(tide, passage, leg, from, to)
 }
 

@@ -9,7 +9,7 @@ import ./passage { Leg, Passage }
 import ./plan { Direction }
 import ./safety
 import ./timetable { Occupancy }
-import ./units { Centimeters, Knots, Level, Tugs }
+import ./units { Centimeters, Knots, Tugs, max_cut_cm }
 
 // What the tables show of the ship in one stretch. A table that misses any of the ship's stay gives
 // no figures, and takes none away from the other tables.
@@ -23,10 +23,13 @@ pub data Finding {
 }
 
 pub data TideFigures {
-  lowest_cm: Level,
+  lowest_cm: LowTide,             // with the whole of any cut taken off
   keel_without_squat: Clearance,  // flatters the ship, so it can only show that the limit is broken
   overhead: Clearance?,           // none if there's no bridge
 }
+
+// A cut can take the tide below the lowest that a table may give.
+pub type LowTide = Int where -1_000_000 - max_cut_cm <= it <= 1_000_000
 
 pub data CurrentFigures {
   strongest: Knots,  // in either direction
@@ -170,14 +173,15 @@ inline fn measure_tide(passage: Passage, leg: Leg, from: Int, to: Int) -> TideFi
   claim if result is some(tide) { figures.is_true_tide(tide, passage, leg, from, to) }
 
   tide = try leg.tide.extremes(from, to)
+  lowest_cm = tide.lowest.y - (passage.cut_cm else 0)
   TideFigures {
-    lowest_cm: tide.lowest.y,
+    lowest_cm,
     keel_without_squat: Clearance {
-      actual_cm: leg.stretch.depth_cm + tide.lowest.y - passage.ship.draft_cm,
+      actual_cm: leg.stretch.depth_cm + lowest_cm - passage.ship.draft_cm,
       required_cm: leg.margins.under_keel(passage.ship.draft_cm),
       at: tide.lowest.x,
     },
-    // Squat would lower the mast, but can't be counted on.
+    // Squat or a cut would lower the mast, but neither can be counted on.
     overhead: leg.stretch.bridge_height_cm.map(height => Clearance {
       actual_cm: height - tide.highest.y - passage.ship.air_draft_cm,
       required_cm: leg.margins.overhead_cm,

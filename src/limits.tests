@@ -135,3 +135,28 @@ test "a table that covers only part of the stay shows nothing, however bad that 
   sample.set_current([0, 3, 3, 3])
   expect sample.short(reach) == [:tide, :current] and sample.broken(reach) == []
 }
+
+test "the whole cut comes off the lowest tide and the keel" {
+  var sample = Sample.new()
+  sample.cut_cm = 100
+  expect sample.finding(bar).tide?.lowest_cm == -100 and sample.broken(bar) == []
+  sample.cut_cm = 101
+  expect sample.finding(bar).under_keel == Clearance { actual_cm: 99, required_cm: 100, at: 0 }
+  expect sample.broken(bar) == [:under_keel]
+}
+
+test "a cut makes no room under a bridge, since it may not come" {
+  var sample = Sample.new()
+  sample.set_tide([0, 0, 301, 0, 0])
+  sample.cut_cm = 30
+  expect sample.finding(reach).tide?.overhead
+    == Clearance { actual_cm: 199, required_cm: 200, at: 720 }
+  expect sample.broken(reach) == [:overhead]
+}
+
+test "a cut can take the tide below the lowest that a table may give" {
+  var sample = Sample.new()
+  sample.set_tide([-1_000_000, 0, 0])
+  sample.cut_cm = 500
+  expect sample.finding(bar).tide?.lowest_cm == -1_000_500
+}

@@ -63,6 +63,7 @@ pub spec fn is_leg_at(loaded: Leg, leg: Leg, given: Int, draft: Int) -> Bool {
 pub spec fn is_same_passage(loaded: Passage, passage: Passage) -> Bool {
   is_same_hull(loaded.ship, passage.ship)
     and loaded.direction == passage.direction
+    and loaded.cut_cm == passage.cut_cm
     and loaded.legs.size == passage.legs.size
     and every i, leg in passage.legs {
       is_leg_at(loaded.legs[i], leg, passage.ship.draft_cm, loaded.ship.draft_cm)

@@ -12,7 +12,7 @@ import ./plan { Plan, Step }
 import ./sample { Sample }
 import ./ship { Ship, SquatRow }
 import ./timetable { Speed }
-import ./units { Flow, Knots, Meters }
+import ./units { Cut, Flow, Knots, Meters }
 import ./windows
 
 // Lengths are in cables, and speeds divide 360, so that the model's times are whole seconds.
@@ -159,7 +159,9 @@ fn model_stretch(sample: Sample, stretch: Stretch, entry: Int, cables: [Int]) ->
   while margin * 10_000 < ship.draft_cm * margins.under_keel_percent.units { margin += 1 }
 
   if tide is some((low, high)) {
-    keel_cm = stretch.depth_cm + low - ship.draft_cm - (sinkage else 0) - margin
+    // The keel has to allow for all of the cut, and the mast for none of it.
+    water_cm = stretch.depth_cm + low - (sample.cut_cm else 0)
+    keel_cm = water_cm - ship.draft_cm - (sinkage else 0) - margin
     if keel_cm < 0 { outcome.broken.push(:under_keel) }
     if sinkage is not none { outcome.spares_cm.push(keel_cm) }
 
@@ -212,9 +214,9 @@ fn model_verdict(outcomes: [Outcome]) -> Verdict {
 }
 
 // Returns the verdicts, so that a test can tell that the samples aren't all alike.
-fn compare(seed: u64) -> List<Verdict> {
+fn compare(seed: u64, cut_cm: Cut? = none) -> List<Verdict> {
   var rng = random.new(seed)
-  sample = random_sample(edit rng)
+  sample = Sample { ..random_sample(edit rng), cut_cm }
   passage = sample.passage()
   open = windows.departure_windows(passage, -600, 3600)
 
@@ -289,9 +291,9 @@ test "a ship at another draft is judged like one given with those figures" (seed
 }
 
 // Returns how many ends of the loading are cut off, or none if no draft passes.
-fn compare_drafts(seed: u64) -> Int? {
+fn compare_drafts(seed: u64, cut_cm: Cut? = none) -> Int? {
   var rng = random.new(seed)
-  sample = random_loaded_sample(edit rng)
+  sample = Sample { ..random_loaded_sample(edit rng), cut_cm }
   departure = rng.below(30) * 60
 
   tried = every_draft(sample)
@@ -317,9 +319,9 @@ test "the samples' loadings are cut at neither end, at one, at both and altogeth
 }
 
 // Returns whether any draft has a long enough window.
-fn compare_deepest(seed: u64) -> Bool {
+fn compare_deepest(seed: u64, cut_cm: Cut? = none) -> Bool {
   var rng = random.new(seed)
-  sample = random_loaded_sample(edit rng)
+  sample = Sample { ..random_loaded_sample(edit rng), cut_cm }
   from = rng.below(1200) - 600
   to = from + rng.below(3600)
   minutes = rng.below(12)
@@ -341,4 +343,16 @@ test "the deepest draft and its windows are those found by trying every draft" (
 
 test "some samples have a long enough window, and some don't" {
   expect 40 <= List.filled_by(200, seed => compare_deepest(u64(seed))).count(has => has) <= 160
+}
+
+test "with any cut, the judgments and both answers on drafts match too" (seed: u64, cut_cm: Cut) {
+  _ = compare(seed, cut_cm)
+  _ = compare_drafts(seed, cut_cm)
+  _ = compare_deepest(seed, cut_cm)
+}
+
+test "a cut changes some of the samples' verdicts and drafts" {
+  seeds = List.filled_by(100, seed => u64(seed))
+  expect seeds.count(seed => compare(seed, 60) != compare(seed)) >= 10
+  expect seeds.count(seed => compare_drafts(seed, 60) != compare_drafts(seed)) >= 3
 }

@@ -8,7 +8,7 @@ import ./loading { can_float_at, is_same_passage, is_same_ship }
 import ./plan { Direction, Plan }
 import ./ship { DraftError, Ship, squat_curve, squat_matches }
 import ./timetable { Occupancy, Run }
-import ./units { Tugs }
+import ./units { Cut, Tugs }
 
 // The legs are in the order that they're sailed. They're worked out from the ship and the
 // direction, and wouldn't follow a change to either, so only this module may set any of these.
@@ -17,6 +17,7 @@ pub type Passage {
   pub readonly direction: Direction,
   pub readonly legs: List<Leg>,
   pub readonly is_at_chosen_draft: Bool = false,  // whether it came from `at_draft`
+  pub readonly cut_cm: Cut? = none,               // none unless it came from `with_cut`
 } where legs.size > 0
   claim every leg in @legs { has_squat_of(leg, @ship) }
 
@@ -63,7 +64,7 @@ pub fn Passage.new(channel: Channel, forecast: Forecast, ship: Ship, plan: Plan)
 
   // No stretch is skipped.
   claim if succeeds { result.legs.size == channel.stretches.size }
-  claim if succeeds { inputs.describe(result) }
+  claim if succeeds { inputs.describe(result) and result.cut_cm is none }
 
   known = Set.of(channel.stretches.map(stretch => stretch.name))
   prove every name: Text {
@@ -152,7 +153,16 @@ pub fn Passage.at_draft(self, draft_cm: Int) -> Passage fails DraftError {
     squat: squats.get(leg.stretch.squat) else panic("a passage has each stretch's squat table"),
   })
 
-  Passage { ship, direction: @direction, legs, is_at_chosen_draft: true }
+  Passage { ship, direction: @direction, legs, is_at_chosen_draft: true, cut_cm: @cut_cm }
+}
+
+// The same passage, allowing for a tide that's up to `cut_cm` lower than its tables say. This takes
+// the place of any earlier cut.
+pub fn Passage.with_cut(self, cut_cm: Cut) -> Passage {
+  claim result.cut_cm == cut_cm
+  claim identical(Passage { ..result, cut_cm: @cut_cm }, self)
+
+  Passage { ..self, cut_cm }
 }
 
 // Many stretches may use one long table, so each is converted once.

@@ -83,3 +83,16 @@ test "one estimate of squat isn't built on another" {
   sample.set_loading(900, 1100)
   expect sample.passage().at_draft(900).at_draft(1000) fails :no_loading
 }
+
+test "a cut and another draft can be asked for in either order" {
+  var sample = Sample.new()
+  sample.set_loading(900, 1100)
+  given = sample.passage()
+  for both in [given.with_cut(30).at_draft(900), given.at_draft(900).with_cut(30)] {
+    expect both.cut_cm == 30 and both.ship.draft_cm == 900 and both.is_at_chosen_draft
+  }
+}
+
+test "a second cut takes the place of the first" {
+  expect Sample.new().passage().with_cut(500).with_cut(30).cut_cm == 30
+}

@@ -112,12 +112,16 @@ pub spec fn floats_with(
   water_speed_is_within(speed, passage, leg, from, to)
     and leg.squat.covers(0, speed)
     and leg.squat.stays_below(0, speed, squat)
-    and leg.tide.stays_above(from, to, passage.ship.draft_cm + squat + cm - leg.stretch.depth_cm)
+    and clears_without_squat(squat + cm, passage, leg, from, to)
 }
 
+// Whether the keel at rest is always at least `cm` above the bottom, even if the whole cut comes.
 pub spec fn clears_without_squat(cm: Int, passage: Passage, leg: Leg, from: Int, to: Int) -> Bool {
-  leg.tide.stays_above(from, to, passage.ship.draft_cm + cm - leg.stretch.depth_cm)
+  leg.tide.stays_above(from, to, passage.ship.draft_cm + cm - leg.stretch.depth_cm + cut(passage))
 }
+
+// The most that the real tide may be below its table.
+pub spec fn cut(passage: Passage) -> Int { passage.cut_cm else 0 }
 
 // Whether the current is always within `speed` of each of the ship's speeds over the ground.
 pub spec fn water_speed_is_within(
@@ -138,7 +142,8 @@ spec fn fits_under_bridge(passage: Passage, leg: Leg, from: Int, to: Int) -> Boo
   mast_clears(leg.margins.overhead_cm, passage, leg, from, to)
 }
 
-// Whether the mast is always at least `cm` below the stretch's bridge, if it has one.
+// Whether the mast is always at least `cm` below the stretch's bridge, if it has one, even
+// if none of the cut comes.
 pub spec fn mast_clears(cm: Int, passage: Passage, leg: Leg, from: Int, to: Int) -> Bool {
   height = leg.stretch.bridge_height_cm else return true
   leg.tide.stays_below(from, to, height - passage.ship.air_draft_cm - cm)
@@ -206,7 +211,7 @@ pub spec fn touches_nothing(passage: Passage, leg: Leg, departure: Int) -> Bool 
   from = departure + leg.occupancy.enters
   to = departure + leg.occupancy.leaves
 
-  leg.tide.stays_above(from, to, passage.ship.draft_cm - leg.stretch.depth_cm)
+  leg.tide.stays_above(from, to, passage.ship.draft_cm - leg.stretch.depth_cm + cut(passage))
     and if leg.stretch.bridge_height_cm is some(height) {
       leg.tide.stays_below(from, to, height - passage.ship.air_draft_cm)
     }

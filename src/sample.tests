@@ -5,9 +5,15 @@ import ./instant { Instant }
 import ./passage { Passage }
 import ./plan { Plan, Step }
 import ./ship { Drafts, Ship, SquatRow }
-import ./units { Flow, Level }
+import ./units { Cut, Flow, Level }
 
-pub data Sample { channel: Channel, forecast: Forecast, ship: Ship, plan: Plan }
+pub data Sample {
+  channel: Channel,
+  forecast: Forecast,
+  ship: Ship,
+  plan: Plan,
+  cut_cm: Cut? = none,
+}
 
 // With no tide or current, the ship is in "bar" from 0 to 432 seconds with 100 cm to spare under
 // its keel. It's in "reach" from 360 to 1,152 seconds, with 275 cm to spare under its keel and
@@ -68,4 +74,7 @@ pub fn Sample.set_loading(edit self, lightest_cm: Int, deepest_cm: Int) {
   @ship.loading = Drafts { lightest_cm, deepest_cm }
 }
 
-pub fn Sample.passage(self) -> Passage { Passage.new(@channel, @forecast, @ship, @plan) }
+pub fn Sample.passage(self) -> Passage {
+  passage = Passage.new(@channel, @forecast, @ship, @plan)
+  if @cut_cm is some(cut_cm) { passage.with_cut(cut_cm) } else { passage }
+}

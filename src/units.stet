@@ -6,6 +6,10 @@ pub type Centimeters = Int where 0 <= it <= 1_000_000
 // Centimeters that may be negative, as a tide below chart datum or a bank above it is.
 pub type Level = Int where -1_000_000 <= it <= 1_000_000
 
+// How far the tide may fall short of its tables, in centimeters. This limit is the port's.
+pub const max_cut_cm = 500
+pub type Cut = Int where 0 <= it <= max_cut_cm
+
 // A distance along the channel, in meters.
 pub type Meters = Decimal(2) where 0 < it <= 1_000_000
 
