@@ -29,8 +29,9 @@ table shortfall(missing: Table) -> Str {
 
 pub fn judgment_text(passage: Passage, departure: Instant, judgment: Judgment) -> Text {
   draft = if passage.is_at_chosen_draft { " at {passage.ship.draft_cm} cm draft" } else { "" }
+  cut = passage.cut_cm.map(cm => ", allowing for a tide cut of {cm} cm") else ""
   var lines: List<Text> = [
-    "{headline(judgment.verdict)}: {passage.ship.name}{draft}, {passage.direction.name}, departing {departure}",
+    "{headline(judgment.verdict)}: {passage.ship.name}{draft}, {passage.direction.name}, departing {departure}{cut}",
   ]
   for reason in reasons(passage, departure, judgment) { lines.push("  {reason}") }
   lines.push(tightest_line(passage, departure, judgment))

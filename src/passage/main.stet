@@ -2,7 +2,7 @@
 //
 // Reads the four JSON files, judges the passage and prints the report.
 import cli
-import harbor { Minute, Passage, Seconds, Verdict, WindowMinutes }
+import harbor { Cut, Minute, Passage, Seconds, Verdict, WindowMinutes }
 import io
 import json
 import system
@@ -18,6 +18,7 @@ data Options {
   draft: Int?,  // judge the ship at this draft, which has to be within its loading
   deepest: Bool,  // say which drafts would pass, and the deepest that has a long enough window
   window: WindowMinutes?,  // how long that window has to be (30 by default)
+  cut: Cut?,  // allow for the tide being up to this much lower than its tables say
 } where deepest or window is none, "--window needs --deepest"
 
 Options is cli.Cli {
@@ -28,6 +29,7 @@ Options is cli.Cli {
   depart as "--depart TIME"
   draft as "--draft CM"
   window as "--window MINUTES"
+  cut as "--cut CM"
 }
 
 // The upper limit spans every year that a time can be written in.
@@ -53,7 +55,11 @@ fn run(options: Options) -> (Verdict, Text) {
   forecast = read(options.forecast, harbor.read_forecast)
   ship = read(options.ship, harbor.read_ship)
   plan = read(options.plan, harbor.read_plan)
-  given = Passage.new(channel, forecast, ship, plan) catch e { fail BadInput { message: "{e}" } }
+  var given = Passage.new(channel, forecast, ship, plan) catch e {
+    fail BadInput { message: "{e}" }
+  }
+
+  if options.cut is some(cut_cm) { given = given.with_cut(cut_cm) }
   chosen = options.draft.map(draft => given.at_draft(draft)) catch e {
     fail BadInput { message: "--draft: {e}" }
   }
