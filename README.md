@@ -62,6 +62,29 @@ are for that draft only. A lighter ship may not fit under a bridge in them, so c
 
 `--draft` or `--deepest` for a ship with no loading is bad input, as is `--window` without `--deepest`.
 
+### Allowing for a tide cut
+
+High pressure or an offshore wind can hold the water below its prediction. `--cut CM` allows for the
+tide being up to that much lower than its tables say, at every gauge and at any time. It's a whole
+number from 0 to 500, and anything else is bad input. With `--cut 30`, the example begins:
+
+```
+CLEARED: Northern Star, inbound, departing 2027-01-08T14:00:00+01:00, allowing for a tide cut of 30 cm
+Tightest point: High Bridge, 223 cm below the bridge at 14:42:07, 23 cm to spare
+
+             bow       stern      lowest  water  squat    keel cm  bridge cm  current kn       tugs
+stretch      enters    leaves    tide cm     kn     cm  has/needs  has/needs   has/limit  has/needs
+Outer Bar    14:00:00  14:23:00      368  10.03     71    332/202          -      1.40/-        0/0
+```
+
+The whole cut comes off each stretch's lowest tide, which may then be negative, and so off its keel
+figures. **A bridge's clearance stays as it is, since the cut may not come.** So don't lower the tide
+readings by hand, which would flatter a bridge. Times, currents, squat, tugs and margins stay too.
+
+The verdict, reasons, tightest point, windows and exit code all allow for the cut, as do `--draft` and
+both of `--deepest`'s answers. With the loading above, 30 cm of cut takes the deepest draft from 1487
+to 1462 cm.
+
 ### When a table falls short
 
 A table that covers only part of the ship's stay in a stretch counts as missing, and the passage is
@@ -157,6 +180,24 @@ pub fn how_deep(passage: Passage, departure: harbor.Seconds) -> (harbor.Drafts?,
 `DraftError` if the ship has no loading, as `at_draft` does for a draft outside it. Always make them
 on the original passage. The one from `at_draft` has no loading, so that one estimate of squat is never
 built on another.
+
+To allow for a cut:
+
+```stet
+// Judges the ship at another draft, with a tide that may be up to `cut_cm` lower than predicted.
+pub fn judge_with_cut(
+  passage: Passage,
+  cut_cm: harbor.Cut,
+  draft_cm: Int,
+  departure: harbor.Seconds,
+) -> Judgment {
+  harbor.judge(passage.with_cut(cut_cm).at_draft(draft_cm), departure)
+}
+```
+
+Leave out `at_draft` for the ship's own draft, or call the two in either order. Every answer and text
+for the passage from `with_cut` allows for the cut, so give that passage to the `_text` functions too.
+A `Cut` is 0 to 500, and any other number panics, so test one from outside with `harbor.Cut.of(n)`.
 
 ## What's proved, and what's only tested
 

@@ -64,6 +64,23 @@ test "a caller is refused a missing loading, or a draft outside it" {
   expect judge_at(loadable(), each(0, 1099, 1551), 0) fails DraftError.outside_loading(_)
 }
 
+test "a caller can allow for a cut, and gets the command's figures and words" {
+  departure = harbor.read_plan(plan).departure
+  expect judge_at(loadable(), 1460, departure.seconds).verdict == :cleared
+  expect judge_with_cut(loadable(), 30, 1460, departure.seconds).verdict == :breaks_limits
+  expect harbor.Cut.of(each(-1, 501)) is none
+
+  passage = loadable().with_cut(30)
+  judgment = harbor.judge(passage, departure.seconds)
+  expect judgment.findings[0].tide?.lowest_cm == 368
+  expect harbor.judgment_text(passage, departure, judgment).contains("a tide cut of 30 cm\n")
+
+  (passing, deepest) = how_deep(passage, departure.seconds)
+  expect passing == harbor.Drafts { lightest_cm: 1322, deepest_cm: 1453 }
+  expect deepest.map(found => found.draft_cm) == 1462
+  expect harbor.drafts_text(passage, departure, passing).contains("At 1454 cm, Outer Bar: 217 cm")
+}
+
 test "a null isn't taken for a limit that was left out" {
   (field, value) = each(
     ("bridge_height_cm", "5400"),

@@ -20,4 +20,5 @@ expect() {
 expect 0 'Tightest point: High Bridge, 223 cm below the bridge'
 expect 1 'Outer Bar: 198 cm under the keel at 12:00:00, 4 cm short' --depart 2027-01-08T12:00:00+01:00
 expect 1 'NOT CLEARED (data is missing)' --depart 2027-01-09T14:00:00+01:00
+expect 1 'Outer Bar: 201 cm under the keel at 14:00:00, 1 cm short' --cut 161
 expect 2 'must be a whole minute' --depart 2027-01-08T14:00:30+01:00
