@@ -158,9 +158,9 @@ pub fn Passage.at_draft(self, draft_cm: Int) -> Passage fails DraftError {
 
 // The same passage, allowing for a tide that's up to `cut_cm` lower than its tables say. This takes
 // the place of any earlier cut.
-pub fn Passage.with_cut(self, cut_cm: Cut) -> Passage {
+pub fn Passage.with_cut(take self, cut_cm: Cut) -> Passage {
   claim result.cut_cm == cut_cm
-  claim identical(Passage { ..result, cut_cm: @cut_cm }, self)
+  claim identical(Passage { ..result, cut_cm: (old self).cut_cm }, old self)
 
   Passage { ..self, cut_cm }
 }

@@ -112,13 +112,16 @@ proof fn floats_just_with_room(
 ) {
   spec margin = safety.keel_margin(passage, leg)
 
-  require every cm: Int { leg.tide.stays_above(from, to, cm) == (cm <= tide_cm) }
+  require every cm: Int {
+    leg.tide.stays_above(from, to, cm) == (cm <= tide_cm + safety.cut(passage))
+  }
+
   require every most: Int {
     safety.water_speed_is_within(most, passage, leg, from, to) == (most >= speed)
   }
 
   require every cm: Int { leg.squat.stays_below(0, speed, cm) == (cm >= squat_cm) }
-  require 0 <= speed <= 2_000_000, leg.squat.covers(0, speed), -1_000_000 <= tide_cm <= 1_000_000
+  require 0 <= speed <= 2_000_000, leg.squat.covers(0, speed), -1_000_500 <= tide_cm <= 1_000_000
   require 0 <= squat_cm <= 1_000_000
 
   claim safety.stays_afloat(passage, leg, from, to)
