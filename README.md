@@ -251,10 +251,21 @@ until the stern leaves it, and at every speed that the ship makes in that time:
   in the loading has one. If none is given, no draft has one. The windows given are just that draft's
   long enough ones, in order, and every minute of them would be cleared at that draft.
 
+**Proved of a cut:**
+
+- A ship that's cleared with a cut, at its own draft or another, keeps every limit at every instant
+  however much of the cut has come then. So the real keel has its margin if all of it comes, and the
+  real mast if none does ([src/guarantees.stet](src/guarantees.stet)).
+- The whole cut comes off each stretch's lowest tide and both keel figures, and no other figure
+  changes. A limit that's broken without a cut is broken with it ([src/limits.stet](src/limits.stet)).
+- All that's proved above of each step and of other drafts also holds with a cut, with the keel and
+  the lowest tide taken at the whole cut below the tables.
+
 **Only tested:**
 
 - Reading the inputs and the options, including that a `null`, a misspelled field or a loading that
   doesn't fit the ship is refused.
+- That the command gives `--cut` to the report and to both answers.
 - That the command's two answers ignore `--draft`, and the reasons listed for the draft beyond each end.
 - Choosing the span that the command searches, and passing a caller's arguments on in harbor.stet.
 - That a search skips the holes in a table quickly.
@@ -267,6 +278,7 @@ until the stern leaves it, and at every speed that the ship makes in that time:
 **Checked at run time:** numbers' ranges and the order of tables, as the inputs are read or built.
 
 Tests also compare verdicts, reasons, tightest margins and windows with a model that sails random
-harbors a second at a time, and compare both answers on drafts with trying every draft in turn.
+harbors a second at a time, and compare both answers on drafts with trying every draft in turn, each with
+and without a cut.
 Searching a year of six-minute readings over 50 stretches takes about five seconds. With `--deepest`,
 the widest loading and the longest window, it takes about 25.

@@ -3,7 +3,7 @@
 // Each `every` says that a figure is the exact value rounded toward caution: a bound holds of the
 // unrounded curves if, and only if, it holds of the figure.
 import ./curve { Value }
-import ./limits { CurrentFigures, Finding, Gap, TideFigures }
+import ./limits { Clearance, CurrentFigures, Finding, Gap, TideFigures }
 import ./passage { Leg, Passage }
 import ./safety
 import ./units { Tugs }
@@ -105,4 +105,26 @@ spec fn has_true_tugs(finding: Finding, passage: Passage, leg: Leg, from: Int, t
         safety.tugs_suffice_without_current(tugs, passage, leg)
       }
   }
+}
+
+// Whether `after` is `before` with `cut` taken off the lowest tide and both keel figures.
+pub spec fn differ_by_cut(after: Finding, before: Finding, cut: Int) -> Bool {
+  (if before.tide is some(tide) {
+    after.tide?.lowest_cm is some(cm) and cm == tide.lowest_cm - cut
+  })
+    and is_less_by(cut, after.tide?.keel_without_squat, before.tide?.keel_without_squat)
+    and is_less_by(cut, after.under_keel, before.under_keel)
+    and after.tide?.overhead == before.tide?.overhead
+    and after.current == before.current
+    and after.max_current == before.max_current
+    and after.tugs == before.tugs
+    and after.least_tugs_needed == before.least_tugs_needed
+}
+
+spec fn is_less_by(cut: Int, after: Clearance?, before: Clearance?) -> Bool {
+  was = before else return after is none
+  after is some(now)
+    and now.actual_cm == was.actual_cm - cut
+    and now.required_cm == was.required_cm
+    and now.at == was.at
 }

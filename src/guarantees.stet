@@ -18,6 +18,7 @@ import ./passage { Leg, Passage }
 import ./safety
 import ./ship { Ship, SquatTable, squat_matches }
 import ./timetable { Run }
+import ./units { Cut }
 
 // One instant of a passage, in seconds since 1970, with a stretch of the route and a speed over the
 // ground in hundredths of a knot.
@@ -102,6 +103,80 @@ pub proof fn no_figure_flatters(inputs: Inputs, departure: Seconds, situation: S
   }
 }
 
+// A ship that's cleared with a cut keeps every limit wherever the real tide is, from its prediction
+// down to the whole cut below it. `fall` is how much of the cut has come at that instant and place.
+pub proof fn a_ship_cleared_with_a_cut_is_safe(
+  inputs: Inputs,
+  cut_cm: Cut,
+  fall: Fraction,
+  departure: Seconds,
+  situation: Situation,
+) {
+  require arises(situation, inputs, departure), fall.is_within(0, cut_cm)
+  claim if Passage.new(inputs.channel, inputs.forecast, inputs.ship, inputs.plan) returns given
+      and given.with_cut(cut_cm) returns passage
+      and judge(passage, departure) returns judgment
+      and judgment.verdict is :cleared {
+    keeps_limits_after(fall, situation, inputs)
+  } by {
+    if Passage.new(inputs.channel, inputs.forecast, inputs.ship, inputs.plan) returns given
+        and given.with_cut(cut_cm) returns passage
+        and judge(passage, departure) returns judgment
+        and judgment.verdict is :cleared {
+      survives_a_fall(inputs, passage, departure, situation, judgment.findings[situation.leg], fall)
+    }
+  }
+}
+
+// So does one at another draft, whichever of the two is asked for first.
+pub proof fn a_ship_cleared_with_a_cut_at_another_draft_is_safe(
+  inputs: Inputs,
+  cut_cm: Cut,
+  draft_cm: Int,
+  fall: Fraction,
+  departure: Seconds,
+  situation: Situation,
+) {
+  require arises(situation, inputs, departure), fall.is_within(0, cut_cm)
+  claim if Passage.new(inputs.channel, inputs.forecast, inputs.ship, inputs.plan) returns given
+      and given.with_cut(cut_cm).at_draft(draft_cm) returns passage
+      and judge(passage, departure) returns judgment
+      and judgment.verdict is :cleared {
+    passage.ship.draft_cm == draft_cm
+      and is_same_ship(passage.ship, inputs.ship)
+      and keeps_limits_after(fall, situation, Inputs { ..inputs, ship: passage.ship })
+  } by {
+    if Passage.new(inputs.channel, inputs.forecast, inputs.ship, inputs.plan) returns given
+        and given.with_cut(cut_cm).at_draft(draft_cm) returns passage
+        and judge(passage, departure) returns judgment
+        and judgment.verdict is :cleared {
+      loaded = Inputs { ..inputs, ship: passage.ship }
+      prove loaded.describe(passage)
+      survives_a_fall(loaded, passage, departure, situation, judgment.findings[situation.leg], fall)
+    }
+  }
+
+  claim if Passage.new(inputs.channel, inputs.forecast, inputs.ship, inputs.plan) returns given
+      and given.at_draft(draft_cm) returns drafted
+      and drafted.with_cut(cut_cm) returns passage
+      and judge(passage, departure) returns judgment
+      and judgment.verdict is :cleared {
+    passage.ship.draft_cm == draft_cm
+      and is_same_ship(passage.ship, inputs.ship)
+      and keeps_limits_after(fall, situation, Inputs { ..inputs, ship: passage.ship })
+  } by {
+    if Passage.new(inputs.channel, inputs.forecast, inputs.ship, inputs.plan) returns given
+        and given.at_draft(draft_cm) returns drafted
+        and drafted.with_cut(cut_cm) returns passage
+        and judge(passage, departure) returns judgment
+        and judgment.verdict is :cleared {
+      loaded = Inputs { ..inputs, ship: passage.ship }
+      prove loaded.describe(passage)
+      survives_a_fall(loaded, passage, departure, situation, judgment.findings[situation.leg], fall)
+    }
+  }
+}
+
 // The claims above aren't empty: they apply wherever the bow is, until the stern has left.
 pub proof fn every_position_arises(inputs: Inputs, departure: Seconds, leg: Int, bow: Int) {
   spec runs = inputs.runs()
@@ -163,6 +238,21 @@ spec fn conditions_from(
     overhead: stretch.bridge_height_cm.map(height => whole(height - ship.air_draft_cm).minus(tide)),
     current,
   }
+}
+
+// With the water `fall` centimeters lower, the keel has that much less room and the mast that much
+// more.
+spec fn Conditions.after(self, fall: Fraction) -> Conditions {
+  Conditions {
+    ..self,
+    under_keel: @under_keel.minus(fall),
+    overhead: @overhead.map(room => room.minus(whole(0).minus(fall))),
+  }
+}
+
+pub spec fn keeps_limits_after(fall: Fraction, situation: Situation, inputs: Inputs) -> Bool {
+  conditions(situation, inputs) is some(predicted)
+    and keeps_limits(predicted.after(fall), inputs, inputs.route()[situation.leg])
 }
 
 spec fn whole(number: Int) -> Fraction { Fraction { numerator: number, denominator: 1 } }

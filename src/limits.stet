@@ -9,7 +9,7 @@ import ./passage { Leg, Passage }
 import ./plan { Direction }
 import ./safety
 import ./timetable { Occupancy }
-import ./units { Centimeters, Knots, Tugs, max_cut_cm }
+import ./units { Centimeters, Cut, Knots, Tugs, max_cut_cm }
 
 // What the tables show of the ship in one stretch. A table that misses any of the ship's stay gives
 // no figures, and takes none away from the other tables.
@@ -134,6 +134,23 @@ pub proof fn a_broken_limit_stays_broken(
       and (finding.lacks(:current) or identical(other.current, leg.current))
       and (finding.lacks(:current) or finding.lacks(:squat) or identical(other.squat, leg.squat)) {
     measure(passage, other, departure).breaks(limit)
+  }
+}
+
+// The whole cut comes off the lowest tide and both keel figures, and no other figure changes. So a
+// cut never mends a limit that's broken without it, at a bridge or anywhere else.
+pub proof fn a_cut_only_lowers_the_keel(
+  passage: Passage,
+  cut_cm: Cut,
+  leg: Leg,
+  departure: Seconds,
+) {
+  require passage.cut_cm is none
+  claim if measure(passage, leg, departure) returns before
+      and measure(passage.with_cut(cut_cm), leg, departure) returns after {
+    figures.differ_by_cut(after, before, cut_cm) and every limit: Limit {
+      if before.breaks(limit) { after.breaks(limit) }
+    }
   }
 }
 

@@ -85,6 +85,11 @@ proof fn squat_is_bounded(
   exact.holds_between(leg.squat, 0, most, water_speed)
 }
 
+// Whether the keel would still have its reported clearance with the water `cut` lower.
+spec fn has_room_for(cut: Int, predicted: Conditions, finding: Finding) -> Bool {
+  finding.under_keel is some(keel) and predicted.under_keel.is_at_least(keel.actual_cm + cut)
+}
+
 proof fn figures_bound_conditions(
   inputs: Inputs,
   passage: Passage,
@@ -98,7 +103,9 @@ proof fn figures_bound_conditions(
   require safety.has_data(passage, leg, departure),
     figures.are_true(finding, passage, leg, departure)
 
-  claim conditions(situation, inputs) is some(real) and is_no_worse(real, finding)
+  claim conditions(situation, inputs) is some(real)
+    and is_no_worse(real, finding)
+    and has_room_for(safety.cut(passage), real, finding)
 
   from = departure + leg.occupancy.enters
   to = departure + leg.occupancy.leaves
@@ -142,17 +149,18 @@ proof fn clearances_are_bounded(
 ) {
   spec from = departure + leg.occupancy.enters
   spec to = departure + leg.occupancy.leaves
+  spec predicted = conditions_from(tide, current, squat, leg.stretch, passage.ship)
 
   require figures.are_true(finding, passage, leg, departure)
   require finding.under_keel is not none
   require finding.current?.squat_cm is some(cm) and squat.is_at_most(cm)
   require exact.bounds(leg.tide, from, to, tide), exact.bounds(leg.current, from, to, current)
 
-  claim is_no_worse(conditions_from(tide, current, squat, leg.stretch, passage.ship), finding)
+  claim is_no_worse(predicted, finding) and has_room_for(safety.cut(passage), predicted, finding)
 
   if finding.tide is some(water) and finding.current is some(met) and met.squat_cm is some(cm) {
     prove safety.current_is_within(met.strongest.units, leg, from, to)
-    least_difference(tide, squat, water.lowest_cm, cm)
+    least_difference(tide, squat, water.lowest_cm + safety.cut(passage), cm)
   }
 
   if finding.tide?.overhead is some(overhead) {
@@ -234,6 +242,44 @@ proof fn limits_are_kept(
   }
 
   least_difference(real.under_keel, share, margin, margin)
+}
+
+proof fn survives_a_fall(
+  inputs: Inputs,
+  passage: Passage,
+  departure: Seconds,
+  situation: Situation,
+  finding: Finding,
+  fall: Fraction,
+) {
+  spec leg = passage.legs[situation.leg]
+
+  require arises(situation, inputs, departure), inputs.describe(passage)
+  require safety.is_safe(passage, leg, departure),
+    figures.are_true(finding, passage, leg, departure)
+  require fall.is_within(0, safety.cut(passage))
+
+  claim keeps_limits_after(fall, situation, inputs)
+
+  figures_bound_conditions(inputs, passage, departure, situation, finding)
+  if conditions(situation, inputs) is some(predicted) {
+    figures_allow_for(fall, safety.cut(passage), predicted, finding)
+    limits_are_kept(inputs, passage, leg, departure, finding, predicted.after(fall))
+  }
+}
+
+proof fn figures_allow_for(fall: Fraction, cut: Int, predicted: Conditions, finding: Finding) {
+  require fall.is_within(0, cut)
+  require is_no_worse(predicted, finding), has_room_for(cut, predicted, finding)
+  claim is_no_worse(predicted.after(fall), finding)
+
+  if finding.under_keel is some(keel) {
+    least_difference(predicted.under_keel, fall, keel.actual_cm + cut, cut)
+  }
+
+  if predicted.overhead is some(room) and finding.tide?.overhead is some(overhead) {
+    least_difference(room, whole(0).minus(fall), overhead.actual_cm, 0)
+  }
 }
 
 proof fn time_moves_on(runs: [Run], from: Int, to: Int) {
