@@ -164,16 +164,6 @@ pub proof fn a_ship_cleared_with_a_cut_at_another_draft_is_safe(
     passage.ship.draft_cm == draft_cm
       and is_same_ship(passage.ship, inputs.ship)
       and keeps_limits_after(fall, situation, Inputs { ..inputs, ship: passage.ship })
-  } by {
-    if Passage.new(inputs.channel, inputs.forecast, inputs.ship, inputs.plan) returns given
-        and given.at_draft(draft_cm) returns drafted
-        and drafted.with_cut(cut_cm) returns passage
-        and judge(passage, departure) returns judgment
-        and judgment.verdict is :cleared {
-      loaded = Inputs { ..inputs, ship: passage.ship }
-      prove loaded.describe(passage)
-      survives_a_fall(loaded, passage, departure, situation, judgment.findings[situation.leg], fall)
-    }
   }
 }
 

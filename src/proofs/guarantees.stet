@@ -276,10 +276,6 @@ proof fn figures_allow_for(fall: Fraction, cut: Int, predicted: Conditions, find
   if finding.under_keel is some(keel) {
     least_difference(predicted.under_keel, fall, keel.actual_cm + cut, cut)
   }
-
-  if predicted.overhead is some(room) and finding.tide?.overhead is some(overhead) {
-    least_difference(room, whole(0).minus(fall), overhead.actual_cm, 0)
-  }
 }
 
 proof fn time_moves_on(runs: [Run], from: Int, to: Int) {
