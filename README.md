@@ -202,50 +202,58 @@ A `Cut` is 0 to 500, and any other number panics, so test one from outside with 
 ## What's proved, and what's only tested
 
 The proofs run from the four inputs, once they've been read, to what `judge`, `departure_windows`,
-`passing_drafts` and `deepest_draft` return. They take the world to be as [NOTES.md](NOTES.md)
-describes it: tables run straight between readings, the ship keeps its planned speeds, and its squat
-at another draft is as estimated. They cover calls that return.
+`passing_drafts` and `deepest_draft` return. They take the inputs to be true, and assume that:
 
-**Proved of the real hull and the supplied tables, with no rounding**
-([src/guarantees.stet](src/guarantees.stet)). At every instant from when the bow enters a stretch
-until the stern leaves it, and at every speed that the ship makes in that time:
+- Tides, currents and squat run straight between their tables' readings. Real tides and currents
+  curve, so a ship can meet worse than hourly readings show.
+- The ship is at a stretch's planned speed from the moment that its bow enters.
+- Its squat at another draft is as estimated.
 
-- If the passage is cleared, the tide, current and squat tables all cover that instant and speed, the
-  keel and mast have the port's margins, the current is within its limit and there are enough tugs.
-  That also holds of a ship that's cleared at another draft, with the figures that it has there.
+A stretch's margins are its own if it has any, even if they're smaller than the channel's.
+
+**Proved of the ship's safety, with no rounding** ([src/guarantees.stet](src/guarantees.stet)). At
+every instant from when the bow enters a stretch until the stern leaves it:
+
+- If the passage is cleared, the tide, current and squat tables all cover that instant and the ship's
+  speed. The keel and mast have the stretch's margins, the current is within its limit and there are
+  enough tugs. That also holds of a ship that's cleared at another draft, with its figures there.
 - Cleared or not, and whichever tables fall short, the ship has at least the keel and bridge
   clearances that are given for that stretch, and meets no more than the current that's given. The
   keel "even without squat" isn't one of those clearances.
 
-**Proved of each step,** which also shows that nothing is refused without cause:
+**Proved of the verdict and the figures.** These are about each stretch's *worst case*, which combines
+things that may come minutes apart. Its water speed is the most that any of the ship's speeds there
+would make in any current that it meets there. The greatest squat up to that speed is then paired with
+the lowest tide. **So a safe passage can be refused,** for its keel or as "beyond the squat table".
 
-- The inputs are accepted just when their names agree. Each stretch then gets its own tables,
+- `Passage.new` accepts the inputs just when their names agree. Each stretch then gets its own tables,
   margins and tugs, in sailing order ([src/inputs.stet](src/inputs.stet)).
 - A stretch's times run from bow in to stern out. Rounding widens each end by less than a second,
-  plus a millisecond for each stretch and one more. Its least and greatest speeds are the true ones
-  ([src/motion.stet](src/motion.stet)).
-- A passage is cleared if, and only if, the tables cover those times and the ship keeps every limit
-  throughout them ([src/safety.stet](src/safety.stet)). The keel is judged with the stretch's
-  greatest squat in whole centimeters, at its greatest water speed in hundredths of a knot.
-- A stretch is found to break just the limits that its remaining tables show it to, and to lack just
-  the tables that fall short, the squat table only if the current is known. The verdict is "a limit
-  is broken" just when some stretch breaks one, and any other refusal is "data is missing".
-- A limit that's found broken is still found broken with any tables at all in place of the short
-  ones ([src/limits.stet](src/limits.stet)).
+  plus a millisecond for each stretch and one more. Its least and greatest speeds over the ground are
+  the true ones ([src/motion.stet](src/motion.stet)).
+- A passage is cleared if, and only if, the tables cover each stretch's worst case and the ship keeps
+  every limit in it ([src/safety.stet](src/safety.stet)).
+- A stretch is said to break a limit just when the tables that cover it show so, and to lack a table
+  just when that one falls short. The squat table is only blamed if the current is known.
+- The verdict is "a limit is broken" just when some stretch breaks one. Any other refusal is "data is
+  missing".
+- A stretch that breaks a limit would still break it, whatever tables took the place of those that
+  it lacks ([src/limits.stet](src/limits.stet)).
 - A stretch's tide, water speed, squat, current and clearances are each given just when the tables
-  that they need reach far enough. They and the tugs needed are the worst in those times, rounded
-  toward caution and no further, but without the current the tugs follow just the rules that name
-  none. The keel clearance is made of that tide and that squat. The time given for a clearance is
-  one at which the tide is that bad, to the centimeter ([src/figures.stet](src/figures.stet)).
-- The tightest point is the keel or bridge clearance with the least to spare, of all that the tables
-  give. Ties go to the stretch sailed first, and then to the keel.
+  that they need reach far enough. Each is the worst case's, rounded toward caution to a centimeter
+  or a hundredth of a knot ([src/figures.stet](src/figures.stet)).
+- The tugs needed are the most demanded by any rule that applies. Without the current, only the rules
+  that name no current count.
+- The time given for a clearance is one at which the tide is at its worst, to the centimeter.
+- The tightest point is the keel or bridge clearance in the report's table with the least to spare.
+  Ties go to the stretch sailed first, and then to the keel.
 - The windows hold just those whole minutes of the search that would be cleared.
 
 **Proved of other drafts** ([src/loading.stet](src/loading.stet)):
 
-- A ship can be judged at just the drafts in its loading. Its height from keel to masthead stays the
-  same, each squat row follows the rule above and never shrinks, and nothing else changes in any
-  stretch's times, tables, margins or tugs.
+- `at_draft` accepts just the drafts in the ship's loading. The height from keel to masthead stays the
+  same, and each squat row follows [the rule above](#at-another-draft) and never shrinks. Each stretch
+  keeps its times, tide, current, rules and planned tugs.
 - The drafts offered for a departure are just those in the loading that would be cleared then.
 - The deepest draft is in the loading and has a long enough window in the search, and no deeper draft
   in the loading has one. If none is given, no draft has one. The windows given are just that draft's
@@ -254,26 +262,28 @@ until the stern leaves it, and at every speed that the ship makes in that time:
 **Proved of a cut:**
 
 - A ship that's cleared with a cut, at its own draft or another, keeps every limit at every instant
-  however much of the cut has come then. So the real keel has its margin if all of it comes, and the
-  real mast if none does ([src/guarantees.stet](src/guarantees.stet)).
+  however much of the cut has come then. So the keel has its margin if all of it comes, and the
+  mast if none does ([src/guarantees.stet](src/guarantees.stet)).
 - The whole cut comes off each stretch's lowest tide and both keel figures, and no other figure
   changes. A limit that's broken without a cut is broken with it ([src/limits.stet](src/limits.stet)).
-- All that's proved above of each step and of other drafts also holds with a cut, with the keel and
-  the lowest tide taken at the whole cut below the tables.
+- All that's proved above of the verdict, the figures and other drafts also holds with a cut. The
+  worst case then has the whole cut taken off its lowest tide.
 
 **Only tested:**
 
 - Reading the inputs and the options, including that a `null`, a misspelled field or a loading that
   doesn't fit the ship is refused.
-- That the command gives `--cut` to the report and to both answers.
-- That the command's two answers ignore `--draft`, and the reasons listed for the draft beyond each end.
-- Choosing the span that the command searches, and passing a caller's arguments on in harbor.stet.
+- That the command judges the departure, draft and cut that it was given, and searches the right span.
+- That both of `--deepest`'s answers allow for `--cut` and ignore `--draft`, and the reasons that it
+  lists for the draft beyond each end.
+- That harbor.stet passes a caller's arguments on unchanged.
 - That a search skips the holes in a table quickly.
 - Putting the results into words, including the order of the reasons, the `?` cells, times of day
   and the exit code.
 - Which name a refused set of inputs is blamed on, and which time is given for a clearance when the
   tide is equally bad at several.
-- That the code doesn't panic. It's tried on the largest and smallest inputs.
+- That the code doesn't panic, since the proofs only cover calls that return. It's tried on the
+  largest and smallest inputs.
 
 **Checked at run time:** numbers' ranges and the order of tables, as the inputs are read or built.
 
