@@ -687,3 +687,41 @@ test "a cut doesn't clear a mast that's too tall, or offer a lighter draft" with
     expect_answers("--draft 1300 --cut 30", 1, answers)
   })
 }
+
+test "a mistake in a table or a plan's stretch names it, and keeps its line" with scenarios {
+  (path, before, after, place, line, reason) = each(
+    (
+      "forecast.json",
+      `12:00:00+01:00", "knots"`,
+      `11:00:00+01:00", "knots"`,
+      "currents.Narrows",
+      38,
+      "needs each reading to be later than the one before",
+    ),
+    (
+      "forecast.json",
+      "319",
+      "3.5",
+      "tides.Harbor.readings[5].height_cm",
+      9,
+      "must be a whole number",
+    ),
+    (
+      "ship.json",
+      `"knots": 8`,
+      `"knots": 3`,
+      "squat.confined",
+      17,
+      "needs each row to be faster than the one before",
+    ),
+    ("plan.json", `"knots": 8`, `"knots": 0`, "stretches.Narrows.knots", 6, "must be more than 0"),
+  )
+  with_example(() => {
+    give_loading()
+    change(path, before, after)
+    expect_refusal("passage: {path}: \"{place}, line {line}\": {reason}\n")
+
+    change(path, "\n", " ")
+    expect_refusal("passage: {path}: \"{place}\": {reason}\n")
+  })
+}
