@@ -55,3 +55,5 @@ None.
 - A cut is never credited to the clearance below a bridge, since it may not come.
 - A second cut on the same passage takes the place of the first. They don't add up.
 - A window's length is its last minute less its first, counting only the part inside the search.
+- The command's message for a mistake inside a table or a plan's stretch names it, up to its first
+  100 bytes. A stray field there is named too.

@@ -151,8 +151,9 @@ pub fn assess(channel: [u8], tables: [u8], ship: [u8], plan: [u8]) -> (Judgment,
 ```
 
 Always read the inputs with those four functions. The command does, so they refuse just what it
-refuses, with a `json.Error` that says where and why. `Passage.new` then fails with a `Mismatch` if
-the inputs' names don't agree.
+refuses, with a `json.Error` that says where and why. Its `path` and `public_message()` name the table,
+where its usual text has `*`. `Passage.new` then fails with a `Mismatch` if the inputs' names don't
+agree.
 
 A `Judgment` has a `Finding` for each stretch, with the same figures and reasons as the report. Ask it
 `breaks(limit)` and `lacks(table)`. A limit that isn't broken may just be unknown, so only the verdict

@@ -44,10 +44,16 @@ fn read<T: Owned>(file: cli.File, reader: fn([u8]) -> T fails json.Error) -> T {
   reader(bytes) catch e { fail BadInput { message: "{file.path()}: {problem(e)}" } }
 }
 
-// An error's usual text hides the name of a table or of a plan's stretch, which may be the very
-// field that's null.
+// An error's usual text is meant for a log, so it has * for the name of a table or of a plan's
+// stretch, and may give a line to make up for that. This gives the name, and keeps the line.
 fn problem(e: json.Error) -> Text {
-  if e.reason.unquoted() == "is null" { e.public_message() } else { "{e}" }
+  if e.reason.unquoted() == "is null" { return e.public_message() }
+  if not e.logged_path().contains("*") { return "{e}" }
+
+  // The path spells a name as the file does, escapes and all. A long name may be cut inside one.
+  path = json.unquote("\"{e.path}\"") else e.path
+  line = e.logged_path().cut_text(", line ").1.map(number => ", line {number}") else ""
+  json.Error { ..e, path: path + line }.public_message()
 }
 
 fn run(options: Options) -> (Verdict, Text) {
