@@ -775,3 +775,47 @@ test "a table's name is given as it reads, and can't forge a line" with scenario
     expect_refusal("\"currents.{shown}.max_gap_minutes, line 39\": must be 1 to 1000000\n")
   })
 }
+
+// Leaves just these readings in the example's tide table, which then allows this gap between them.
+fn give_tides(readings: [(Str, Int)], max_gap_minutes: Int) {
+  rows = readings.map(((time, cm)) => {
+    "\{\"time\": \"2027-01-08T{time}:00+01:00\", \"height_cm\": {cm}\}"
+  })
+
+  text = read_file("forecast.json") else panic("the example has that file")
+  rest = text.cut(']').1 else panic("its tide table ends")
+  table = "\"max_gap_minutes\": {max_gap_minutes}, \"readings\": [{rows.join(", ")}]"
+  write_file("forecast.json", "\{\"tides\": \{\"Harbor\": \{{table}{rest}")
+}
+
+test "a table of only high and low waters is refused" with scenarios {
+  options = "--draft 1215 --depart 2027-01-08T09:50:00+01:00"
+  with_example(() => {
+    give_loading()
+    give_tides([("09:00", 40), ("15:00", 438), ("22:00", 46)], 420)
+    for word in ["Harbor", "max_gap_minutes"] { expect_refusal(word, options) }
+  })
+}
+
+test "a tide that moves may allow a gap of 60 minutes, and not of 61" with scenarios {
+  with_example(() => {
+    give_loading()
+    change("forecast.json", `"Harbor": {`, `"Harbor": {"max_gap_minutes": 60, `)
+    expect run_command(inputs).exit_code == 0
+
+    change("forecast.json", `minutes": 60`, `minutes": 61`)
+    for word in ["Harbor", "max_gap_minutes"] { expect_refusal(word) }
+  })
+}
+
+test "a current may allow a long gap only if it never changes" with scenarios {
+  with_example(() => {
+    give_loading()
+    change("forecast.json", `"knots": 0}`, `"knots": 0.5}`)
+    expect run_command(inputs).exit_code == 0
+
+    change("forecast.json", `"knots": 0.5},`, `"knots": 0},`)
+    change("forecast.json", `"knots": 0.5}`, `"knots": 0.1}`)
+    for word in ["Basin", "max_gap_minutes"] { expect_refusal(word) }
+  })
+}
