@@ -34,3 +34,36 @@ test "no part of a channel may be null" (input: Channel) { expect_no_nulls(input
 test "no part of a forecast may be null" (input: Forecast) { expect_no_nulls(input, read_forecast) }
 test "no part of a ship may be null" (input: Ship) { expect_no_nulls(input, read_ship) }
 test "no part of a plan may be null" (input: Plan) { expect_no_nulls(input, read_plan) }
+
+// A forecast with one table of this kind, whose readings are a minute apart.
+fn forecast_with(kind: Str, values: [Int], max_gap_minutes: Int) -> Text {
+  (field, other) = if kind == "tides" { ("height_cm", "currents") } else { ("knots", "tides") }
+  readings = List.filled_by(values.size, i => {
+    "\{\"time\": \"{Instant { seconds: i * 60 }}\", \"{field}\": {values[i]}}"
+  })
+
+  table = "\{\"max_gap_minutes\": {max_gap_minutes}, \"readings\": [{readings.join(", ")}]}"
+  "\{\"{kind}\": \{\"unused\": {table}}, \"{other}\": \{}}"
+}
+
+// Where the reader blames the text, or none if it accepts it.
+fn fault_in<T: Owned>(text: Str, reader: fn([u8]) -> T fails json.Error) -> Text? {
+  _ = reader(text) catch e { return e.path }
+  none
+}
+
+type Few = Int where -1 <= it <= 1
+
+test "a gap of over an hour is allowed just in water that never changes" (
+  level: Few,
+  changes: List<Few>,
+  drawn_gap: GapMinutes,
+) {
+  kind = each("tides", "currents")
+  gap = each(drawn_gap, 60, 61)
+  values = [Int(level)] + changes.map(change => level + change) + [Int(level)]
+
+  is_slip = gap > 60 and changes.any(change => change != 0)
+  expect fault_in(forecast_with(kind, values, gap), read_forecast)
+    == if is_slip { some("{kind}.unused") } else { none }
+}

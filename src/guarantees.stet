@@ -183,6 +183,26 @@ pub proof fn every_position_arises(inputs: Inputs, departure: Seconds, leg: Int,
   time_moves_on(runs, bow, stern_out)
 }
 
+// Those claims take the inputs to be true. Whatever a table allows, no ship is judged on a straight
+// line that runs for over an hour between two readings that differ.
+pub proof fn changing_water_is_read_every_hour(inputs: Inputs) {
+  claim every _, table in inputs.forecast.tides {
+    every i in 1..table.readings.size {
+      (a, b) = (table.readings[i - 1], table.readings[i])
+      apart = b.time.seconds - a.time.seconds
+      if 3600 < apart <= table.max_gap_minutes * 60 { a.height_cm == b.height_cm }
+    }
+  }
+
+  claim every _, table in inputs.forecast.currents {
+    every i in 1..table.readings.size {
+      (a, b) = (table.readings[i - 1], table.readings[i])
+      apart = b.time.seconds - a.time.seconds
+      if 3600 < apart <= table.max_gap_minutes * 60 { a.knots == b.knots }
+    }
+  }
+}
+
 // Whether part of the hull is in the stretch at that instant, and the speed is one that the ship
 // makes at some time while it's there.
 pub spec fn arises(situation: Situation, inputs: Inputs, departure: Int) -> Bool {
