@@ -21,10 +21,12 @@ None.
 11. No draft outside the ship's loading is ever cleared or offered.
 12. A ship that's cleared with a cut keeps its margins however much of the cut comes: under the keel
     if all of it does, and below every bridge if none does.
+13. No ship is cleared on an input with one of these slips, even in a table that no stretch uses:
+    - a tide or current that changes, with a `max_gap_minutes` over 60
 
 ## Other rules
 - Tides run straight between readings. Readings more than an hour apart count as missing data,
-  unless the table allows a longer gap.
+  unless they all have the same value and the table allows a longer gap.
 - Planned speeds are over the ground, so the current changes how far the hull sinks, and not when
   the ship arrives. The ship is already down to a stretch's speed as its bow enters.
 - Bridge heights are measured from chart datum, like depths and tides, and not from high water.

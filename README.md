@@ -118,6 +118,11 @@ write those for "unknown". The fields marked ? may be left out.
 | - a loading | `lightest_cm` and `deepest_cm`: the drafts that the ship can float at, both included |
 | Plan | `departure`, `direction` (`inbound` or `outbound`), and `stretches`, which gives for each name the `knots` over the ground and `tugs`? (0) |
 
+Slips that could clear an unsafe ship are bad input, even in a table that no stretch uses:
+
+- A `max_gap_minutes` over 60, unless all of the table's readings have the same value, as in still
+  water. So a table of only high and low waters won't do.
+
 **Give tide readings every six minutes.** The tide is taken to run straight between readings, and the
 real one curves. Hourly readings can overstate the water by about 1.6% of the tide's range, which is
 13 cm on an 8 m tide. Near high water they understate it by as much, which flatters a bridge.

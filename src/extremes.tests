@@ -13,24 +13,26 @@ import ./windows
 // The widest gap that a table may allow, in seconds.
 const longest_gap = 60_000_000
 
-// The tide and the current swing from one end of their ranges to the other, starting at `start`.
-fn Sample.swing(edit self, start: Int, tide: Level, flow: Flow) {
+// From `start`, the tide and the current swing from one end of their ranges to the other in an
+// hour, or else stay as they are for the longest gap.
+fn Sample.set_water(edit self, start: Int, tide: Level, flow: Flow, swings: Bool) {
+  gap = if swings { 3600 } else { longest_gap }
   first = Instant { seconds: start }
-  last = Instant { seconds: start + longest_gap }
+  last = Instant { seconds: start + gap }
   @forecast.tides["t"] = TideTable {
     readings: [
       TideReading { time: first, height_cm: tide },
-      TideReading { time: last, height_cm: -tide },
+      TideReading { time: last, height_cm: if swings { -tide } else { tide } },
     ],
-    max_gap_minutes: longest_gap / 60,
+    max_gap_minutes: gap / 60,
   }
 
   @forecast.currents["c"] = CurrentTable {
     readings: [
       CurrentReading { time: first, knots: flow },
-      CurrentReading { time: last, knots: -flow },
+      CurrentReading { time: last, knots: if swings { -flow } else { flow } },
     ],
-    max_gap_minutes: longest_gap / 60,
+    max_gap_minutes: gap / 60,
   }
 }
 
@@ -44,7 +46,7 @@ test "the largest and smallest inputs are judged and reported" {
 
   var sample = Sample.new()
   sample.cut_cm = each(none, some(500))
-  sample.swing(start, level, flow)
+  sample.set_water(start, level, flow, swings: each(true, false))
   sample.ship.length_m = length
   sample.ship.draft_cm = max(size_cm, 1)
   sample.ship.air_draft_cm = max(size_cm, 1)

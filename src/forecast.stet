@@ -14,10 +14,17 @@ CurrentTable is Json
 // Readings that are further apart than this leave a hole in a table, which isn't guessed at.
 pub type GapMinutes = Int where 1 <= it <= 1_000_000
 
+// A straight line over any longer time is far from a real tide or current, as it is in a table of
+// only high and low waters.
+const max_gap_in_changing_water = 60
+
 pub data TideTable { readings: List<TideReading>, max_gap_minutes: GapMinutes = 60 }
   where readings.size >= 2, "needs at least two readings",
     every i in 1..readings.size { readings[i - 1].time.seconds < readings[i].time.seconds },
-    "needs each reading to be later than the one before"
+    "needs each reading to be later than the one before",
+    max_gap_minutes <= max_gap_in_changing_water
+      or every reading in readings { reading.height_cm == readings[0].height_cm },
+    "needs max_gap_minutes to be 60 or less, unless all its readings have the same value"
 
 // The height is above chart datum.
 pub data TideReading { time: Instant, height_cm: Level }
@@ -25,7 +32,10 @@ pub data TideReading { time: Instant, height_cm: Level }
 pub data CurrentTable { readings: List<CurrentReading>, max_gap_minutes: GapMinutes = 60 }
   where readings.size >= 2, "needs at least two readings",
     every i in 1..readings.size { readings[i - 1].time.seconds < readings[i].time.seconds },
-    "needs each reading to be later than the one before"
+    "needs each reading to be later than the one before",
+    max_gap_minutes <= max_gap_in_changing_water
+      or every reading in readings { reading.knots == readings[0].knots },
+    "needs max_gap_minutes to be 60 or less, unless all its readings have the same value"
 
 pub data CurrentReading { time: Instant, knots: Flow }
 
