@@ -819,3 +819,26 @@ test "a current may allow a long gap only if it never changes" with scenarios {
     for word in ["Basin", "max_gap_minutes"] { expect_refusal(word) }
   })
 }
+
+test "a gauge's 9999 isn't taken for water" with scenarios {
+  with_example(() => {
+    give_loading()
+    change("channel.json", `, "bridge_height_cm": 5400`, "")
+    change("forecast.json", `"height_cm": 61`, `"height_cm": 9999`)
+    expect_refusal("tides.Harbor.readings[2]", "--depart 2027-01-08T09:30:00+01:00")
+  })
+}
+
+test "a tide may be 2000 cm from chart datum, and no further" with scenarios {
+  (limit, beyond) = each((2000, 9999), (2000, 2001), (-2000, -2001))
+  with_example(() => {
+    give_loading()
+    change("forecast.json", `"height_cm": 61`, "\"height_cm\": {limit}")
+    run = run_command(inputs)
+    expect run.exit_code == 0
+    expect_only_window(run, "13:30", "16:08")
+
+    change("forecast.json", "\"height_cm\": {limit}", "\"height_cm\": {beyond}")
+    expect_refusal("tides.Harbor.readings[2]")
+  })
+}
