@@ -67,3 +67,19 @@ test "a gap of over an hour is allowed just in water that never changes" (
   expect fault_in(forecast_with(kind, values, gap), read_forecast)
     == if is_slip { some("{kind}.unused") } else { none }
 }
+
+test "a tide reading is accepted just within 20 m of chart datum" (
+  before: List<Few>,
+  drawn_cm: Level,
+  after: Few,
+) {
+  height_cm = each(drawn_cm, -2001, -2000, 2000, 2001)
+  heights = before.map(cm => Int(cm)) + [Int(height_cm), Int(after)]
+
+  expect fault_in(forecast_with("tides", heights, 60), read_forecast)
+    == if height_cm.abs() > 2000 {
+      some("tides.unused.readings[{before.size}].height_cm")
+    } else {
+      none
+    }
+}

@@ -203,6 +203,13 @@ pub proof fn changing_water_is_read_every_hour(inputs: Inputs) {
   }
 }
 
+// Nor on a reading that no real tide could give.
+pub proof fn no_tide_is_beyond_20_meters(inputs: Inputs) {
+  claim every _, table in inputs.forecast.tides {
+    every reading in table.readings { reading.height_cm.abs() <= 2000 }
+  }
+}
+
 // Whether part of the hull is in the stretch at that instant, and the speed is one that the ship
 // makes at some time while it's there.
 pub spec fn arises(situation: Situation, inputs: Inputs, departure: Int) -> Bool {
