@@ -23,6 +23,7 @@ None.
     if all of it does, and below every bridge if none does.
 13. No ship is cleared on an input with one of these slips, even in a table that no stretch uses:
     - a tide or current that changes, with a `max_gap_minutes` over 60
+    - a tide reading above 2000 cm or below -2000 cm
 
 ## Other rules
 - Tides run straight between readings. Readings more than an hour apart count as missing data,

@@ -133,6 +133,7 @@ pub const last_second = instant.last_second
 pub type Centimeters = units.Centimeters
 pub type Draft = ship.Draft
 pub type Level = units.Level
+pub type TideHeight = units.TideHeight
 pub type Cut = units.Cut
 pub type LowTide = limits.LowTide
 pub type Gap = limits.Gap

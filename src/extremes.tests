@@ -7,7 +7,7 @@ import ./report
 import ./sample { Sample }
 import ./ship { SquatRow }
 import ./timetable { Speed }
-import ./units { Centimeters, Flow, Level, Meters }
+import ./units { Centimeters, Flow, Level, Meters, TideHeight }
 import ./windows
 
 // The widest gap that a table may allow, in seconds.
@@ -15,7 +15,7 @@ const longest_gap = 60_000_000
 
 // From `start`, the tide and the current swing from one end of their ranges to the other in an
 // hour, or else stay as they are for the longest gap.
-fn Sample.set_water(edit self, start: Int, tide: Level, flow: Flow, swings: Bool) {
+fn Sample.set_water(edit self, start: Int, tide: TideHeight, flow: Flow, swings: Bool) {
   gap = if swings { 3600 } else { longest_gap }
   first = Instant { seconds: start }
   last = Instant { seconds: start + gap }
@@ -42,11 +42,12 @@ test "the largest and smallest inputs are judged and reported" {
   knots: Speed = each(0.01, 10_000)
   size_cm: Centimeters = each(0, 1_000_000)
   level: Level = each(-1_000_000, 1_000_000)
+  tide: TideHeight = if level < 0 { -2000 } else { 2000 }
   flow: Flow = each(-10_000, 0, 10_000)
 
   var sample = Sample.new()
   sample.cut_cm = each(none, some(500))
-  sample.set_water(start, level, flow, swings: each(true, false))
+  sample.set_water(start, tide, flow, swings: each(true, false))
   sample.ship.length_m = length
   sample.ship.draft_cm = max(size_cm, 1)
   sample.ship.air_draft_cm = max(size_cm, 1)
@@ -56,6 +57,8 @@ test "the largest and smallest inputs are judged and reported" {
     stretch.length_m = length
     stretch.depth_cm = level
   }
+
+  sample.channel.stretches[1].bridge_height_cm = 0
 
   for _, edit step in sample.plan.stretches { step.knots = knots }
 

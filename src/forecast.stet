@@ -2,7 +2,7 @@
 import json { Json }
 import ./curve { Curve, Point }
 import ./instant { Instant }
-import ./units { Flow, Level }
+import ./units { Flow, TideHeight }
 
 // Each table is named after its gauge or station, which is how a stretch refers to it.
 pub data Forecast { tides: Map<Text, TideTable>, currents: Map<Text, CurrentTable> }
@@ -26,8 +26,7 @@ pub data TideTable { readings: List<TideReading>, max_gap_minutes: GapMinutes = 
       or every reading in readings { reading.height_cm == readings[0].height_cm },
     "needs max_gap_minutes to be 60 or less, unless all its readings have the same value"
 
-// The height is above chart datum.
-pub data TideReading { time: Instant, height_cm: Level }
+pub data TideReading { time: Instant, height_cm: TideHeight }
 
 pub data CurrentTable { readings: List<CurrentReading>, max_gap_minutes: GapMinutes = 60 }
   where readings.size >= 2, "needs at least two readings",

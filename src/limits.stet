@@ -28,7 +28,7 @@ pub data TideFigures {
   overhead: Clearance?,           // none if there's no bridge
 }
 
-// A cut can take the tide below the lowest that a table may give.
+// Wide enough for any value of a curve, less any cut.
 pub type LowTide = Int where -1_000_000 - max_cut_cm <= it <= 1_000_000
 
 pub data CurrentFigures {

@@ -156,7 +156,7 @@ test "a cut makes no room under a bridge, since it may not come" {
 
 test "a cut can take the tide below the lowest that a table may give" {
   var sample = Sample.new()
-  sample.set_tide([-1_000_000, 0, 0])
+  sample.set_tide([-2000, 0, 0])
   sample.cut_cm = 500
-  expect sample.finding(bar).tide?.lowest_cm == -1_000_500
+  expect sample.finding(bar).tide?.lowest_cm == -2500
 }

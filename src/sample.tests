@@ -5,7 +5,7 @@ import ./instant { Instant }
 import ./passage { Passage }
 import ./plan { Plan, Step }
 import ./ship { Drafts, Ship, SquatRow }
-import ./units { Cut, Flow, Level }
+import ./units { Cut, Flow, TideHeight }
 
 pub data Sample {
   channel: Channel,
@@ -52,7 +52,7 @@ pub fn Sample.new() -> Sample {
   sample
 }
 
-pub fn Sample.set_tide(edit self, heights: [Level]) {
+pub fn Sample.set_tide(edit self, heights: [TideHeight]) {
   @forecast.tides["t"] = TideTable {
     readings: List.filled_by(heights.size, i => TideReading {
       time: Instant { seconds: i * 360 },

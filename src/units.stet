@@ -3,8 +3,12 @@
 
 pub type Centimeters = Int where 0 <= it <= 1_000_000
 
-// Centimeters that may be negative, as a tide below chart datum or a bank above it is.
+// Centimeters that may be negative, as the depth over a bank above chart datum is.
 pub type Level = Int where -1_000_000 <= it <= 1_000_000
+
+// Centimeters above chart datum. This limit is the port's, and keeps a gauge's 9999 for "no
+// reading" from being taken for water.
+pub type TideHeight = Int where -2000 <= it <= 2000
 
 // How far the tide may fall short of its tables, in centimeters. This limit is the port's.
 pub const max_cut_cm = 500
