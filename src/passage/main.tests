@@ -842,3 +842,30 @@ test "a tide may be 2000 cm from chart datum, and no further" with scenarios {
     expect_refusal("tides.Harbor.readings[2]")
   })
 }
+
+test "a percentage written as a fraction is refused" with scenarios {
+  (given, slip, place) = each(
+    ("15", "0.15", "stretches[0].margins"),
+    ("15", "0.01", "stretches[0].margins"),
+    ("15", "0.99", "stretches[0].margins"),
+    ("10", "0.1", "margins"),
+  )
+  with_example(() => {
+    give_loading()
+    change("channel.json", "percent\": {given}", "percent\": {slip}")
+    for words in ["\"{place}.under_keel_percent\"", "write 15 for 15%"] {
+      expect_refusal(words, "--draft 1500")
+    }
+  })
+}
+
+test "a percentage may be 0 or 1" with scenarios {
+  percent = each(0, 1)
+  with_example(() => {
+    give_loading()
+    change("channel.json", `percent": 15`, "percent\": {percent}")
+    run = run_command("{inputs} --draft 1500")
+    expect run.exit_code == 0
+    expect rows_of(run).has("Outer Bar 14:00:00 14:23:00 398 10.03 80 198/100 - 1.40/- 0/0")
+  })
+}
