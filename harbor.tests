@@ -83,3 +83,30 @@ test "a tide reading is accepted just within 20 m of chart datum" (
       none
     }
 }
+
+type Hundredths = Int where 0 <= it <= 10_000
+
+test "a percentage is accepted just if it's 0, or 1 or more" (
+  channel: Channel,
+  stretch: Size,
+  drawn: Hundredths,
+) {
+  hundredths = each(drawn, 0, 1, 99, 100)
+  percent = "{hundredths / 100}.{(hundredths % 100).zero_pad(2)}"
+  margins = "\{\"under_keel_cm\": 0, \"under_keel_percent\": {percent}, \"overhead_cm\": 0}"
+
+  i = "{stretch % channel.stretches.size}"
+  var tree = json.parse(json.encode(channel)).tree()
+  is_channels = each(true, false)
+  steps: List<Str> = if is_channels { ["margins"] } else { ["stretches", i, "margins"] }
+  expect tree.put_at(steps, json.parse(margins).tree())
+
+  field = if is_channels {
+    "margins.under_keel_percent"
+  } else {
+    "stretches[{i}].margins.under_keel_percent"
+  }
+
+  expect fault_in(tree.json(), read_channel)
+    == if 0 < hundredths < 100 { some(field) } else { none }
+}

@@ -210,6 +210,14 @@ pub proof fn no_tide_is_beyond_20_meters(inputs: Inputs) {
   }
 }
 
+// Nor is it held to a percentage that asks for something, but for less than a hundredth of its draft.
+pub proof fn no_percentage_is_a_fraction(inputs: Inputs) {
+  claim not (0 < inputs.channel.margins.under_keel_percent.units < 100)
+  claim every stretch in inputs.channel.stretches {
+    if stretch.margins is some(own) { not (0 < own.under_keel_percent.units < 100) }
+  }
+}
+
 // Whether part of the hull is in the stretch at that instant, and the speed is one that the ship
 // makes at some time while it's there.
 pub spec fn arises(situation: Situation, inputs: Inputs, departure: Int) -> Bool {
