@@ -24,6 +24,7 @@ None.
 13. No ship is cleared on an input with one of these slips, even in a table that no stretch uses:
     - a tide or current that changes, with a `max_gap_minutes` over 60
     - a tide reading above 2000 cm or below -2000 cm
+    - an `under_keel_percent` above 0 and below 1
 
 ## Other rules
 - Tides run straight between readings. Readings more than an hour apart count as missing data,

@@ -123,6 +123,7 @@ Slips that could clear an unsafe ship are bad input, even in a table that no str
 - A `max_gap_minutes` over 60, unless all of the table's readings have the same value, as in still
   water. So a table of only high and low waters won't do.
 - A tide reading above 2000 cm or below -2000 cm, such as a gauge's 9999 for "no reading".
+- An `under_keel_percent` above 0 and below 1. Write 15 for 15%, and not 0.15.
 
 **Give tide readings every six minutes.** The tide is taken to run straight between readings, and the
 real one curves. Hourly readings can overstate the water by about 1.6% of the tide's range, which is

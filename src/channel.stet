@@ -28,7 +28,9 @@ pub data Stretch {
 Stretch is Json { null_is_none = false }
 TugRule is Json { null_is_none = false }
 
-pub type Percent = Decimal(2) where 0 <= it <= 100
+// Spreadsheets export 15% as 0.15, which would all but remove a margin.
+pub type Percent = Decimal(2)
+  where 0 <= it <= 100, it == 0 or it >= 1, "can't be between 0 and 1: write 15 for 15%"
 
 // No field has a default, so that a margin can't be dropped by leaving it out.
 pub data Margins {

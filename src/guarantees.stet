@@ -210,7 +210,8 @@ pub proof fn no_tide_is_beyond_20_meters(inputs: Inputs) {
   }
 }
 
-// Nor is it held to a percentage that asks for something, but for less than a hundredth of its draft.
+// Nor is it held to a percentage that asks for something, but for less than a hundredth of its
+// draft.
 pub proof fn no_percentage_is_a_fraction(inputs: Inputs) {
   claim not (0 < inputs.channel.margins.under_keel_percent.units < 100)
   claim every stretch in inputs.channel.stretches {

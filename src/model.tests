@@ -32,9 +32,10 @@ fn random_times(edit rng: Rng) -> List<Instant> {
 }
 
 fn random_margins(edit rng: Rng) -> Margins {
+  hundredths = rng.below(1200)
   Margins {
     under_keel_cm: rng.below(120),
-    under_keel_percent: Percent.units(rng.below(1200)),
+    under_keel_percent: Percent.units(if hundredths < 100 { 0 } else { hundredths }),
     overhead_cm: rng.below(100),
   }
 }
