@@ -25,6 +25,9 @@ None.
     - a tide or current that changes, with a `max_gap_minutes` over 60
     - a tide reading above 2000 cm or below -2000 cm
     - an `under_keel_percent` above 0 and below 1
+14. The departures of a search that are said to lack data are exactly those at which some stretch's
+    tide or current table doesn't cover the ship's time there, whether or not a limit is also broken.
+    Squat tables, drafts and cuts play no part.
 
 ## Other rules
 - Tides run straight between readings. Readings more than an hour apart count as missing data,
@@ -33,6 +36,9 @@ None.
   the ship arrives. The ship is already down to a stretch's speed as its bow enters.
 - Bridge heights are measured from chart datum, like depths and tides, and not from high water.
 - A stretch's lowest tide is paired with its greatest squat, even if they come minutes apart.
+- A stretch's water speed is a worst case: the most that any of the ship's speeds there would make in
+  any current that it meets there, even if they come minutes apart. So a safe passage can be refused.
+- A stretch's own margins replace the channel's, even if they're smaller.
 - Tugs are a count. They don't lift a current limit, and their power isn't considered.
 - Departures are whole minutes, and a window says nothing about the seconds between its minutes.
 - A plan covers the whole channel, in either direction. At departure the bow is at the start of the
