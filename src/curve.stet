@@ -8,8 +8,22 @@ pub type Value = Int where -1_000_000 <= it <= 1_000_000
 pub data Point { x: Position, y: Value }
 
 // Nothing is known between two points that are more than `max_gap` apart.
-pub data Curve { points: List<Point>, max_gap: Int }
-  where points.size >= 2, every i in 1..points.size { points[i - 1].x < points[i].x }
+pub type Curve {
+  pub readonly points: List<Point>,
+  pub readonly max_gap: Int,
+  spans: List<Span>,  // kept so that many stretches can share one look through a long table
+} where points.size >= 2, every i in 1..points.size { points[i - 1].x < points[i].x }
+  claim are_spans(@spans, @points, @max_gap)
+
+// Every position from `first` to `last`, both included.
+pub data Span { first: Int, last: Int }
+
+pub fn Curve.new(take points: List<Point>, max_gap: Int) -> Curve {
+  require points.size >= 2, every i in 1..points.size { points[i - 1].x < points[i].x }
+  claim result.points == old points and result.max_gap == max_gap
+
+  Curve { spans: find_spans(points, max_gap), points, max_gap }
+}
 
 // The lowest value is rounded down and the highest is rounded up.
 pub data Extremes { lowest: Point, highest: Point } where lowest.y <= highest.y
@@ -85,6 +99,64 @@ pub fn Curve.first_known(self, x: Int) -> Int? {
   i = @points.partition_point(point => point.x < x)
   next = try @points.get(i)
   if i > 0 and next.x - @points[i - 1].x <= @max_gap { x } else { next.x }
+}
+
+// The first unbroken part of the table that doesn't end before `x`. Returns none if `x` is past its
+// end.
+pub fn Curve.span_reaching(self, x: Int) -> Span? {
+  claim if result is some(span) { x <= span.last }
+
+  // Nothing that reaches `x` is covered from any sooner, and all of the span is covered.
+  claim every from: Int, to: Int {
+    if from <= to and x <= to and @covers(from, to) { result is some(span) and span.first <= from }
+  }
+
+  claim every from: Int, to: Int {
+    if result is some(span) and span.first <= from <= to <= span.last { @covers(from, to) }
+  }
+
+  @spans.get(@spans.partition_point(span => span.last < x))
+}
+
+// Whether `spans` are the unbroken parts of a table. They run from its first point to its last, and
+// have just its gaps between them.
+spec fn are_spans(spans: [Span], points: [Point], max_gap: Int) -> Bool {
+  opaque
+  spans.size > 0
+    and points.size > 0
+    and spans[0].first == points[0].x
+    and spans[spans.size - 1].last == points[points.size - 1].x
+    and (every k in 0..spans.size {
+      spans[k].first <= spans[k].last and every j in 0..k { spans[j].last < spans[k].first }
+    })
+    and (every k in 1..spans.size {
+      any i in 1..points.size {
+        points[i - 1].x == spans[k - 1].last
+          and points[i].x == spans[k].first
+          and points[i].x - points[i - 1].x > max_gap
+      }
+    })
+    and every span in spans {
+      every i in 1..points.size {
+        not has_gap(points[i - 1], points[i], span.first, span.last, max_gap)
+      }
+    }
+}
+
+fn find_spans(points: [Point], max_gap: Int) -> List<Span> {
+  require points.size >= 2, every i in 1..points.size { points[i - 1].x < points[i].x }
+  claim are_spans(result, points, max_gap)
+
+  var spans = List<Span>(), first = points[0].x
+  for i in 1..points.size {
+    if points[i].x - points[i - 1].x > max_gap {
+      spans.push(Span { first, last: points[i - 1].x })
+      first = points[i].x
+    }
+  }
+
+  spans.push(Span { first, last: points[points.size - 1].x })
+  spans
 }
 
 // Finds the lowest and highest points from `from` to `to`, both included. Of equal points it takes

@@ -1,5 +1,5 @@
 fn curve_of(points: [(Position, Value)], max_gap: Int = 100) -> Curve {
-  Curve { points: points.map(((x, y)) => Point { x, y }), max_gap }
+  Curve.new(points.map(((x, y)) => Point { x, y }), max_gap)
 }
 
 fn between(lowest: (Position, Value), highest: (Position, Value)) -> Extremes {
@@ -38,6 +38,14 @@ test "nothing is known inside a gap, but its edges are" {
   expect curve.extremes(0, 11) is none
   expect curve.extremes(15, 15) is none
   expect curve.extremes(20, 31) is none
+}
+
+test "a table's unbroken parts end at its gaps, and may be a single reading" {
+  curve = curve_of([(0, 1), (10, 2), (21, 9), (32, 4), (33, 4)], max_gap: 10)
+  expect curve.span_reaching(each(-5, 0, 10)) == Span { first: 0, last: 10 }
+  expect curve.span_reaching(each(11, 21)) == Span { first: 21, last: 21 }
+  expect curve.span_reaching(each(22, 33)) == Span { first: 32, last: 33 }
+  expect curve.span_reaching(34) is none
 }
 
 test "the widest and steepest line doesn't overflow" {

@@ -59,18 +59,18 @@ internal spec fn CurrentTable.matches(self, curve: Curve) -> Bool {
 internal fn TideTable.curve(self) -> Curve {
   claim @matches(result)
 
-  Curve {
-    points: @readings.map(reading => Point { x: reading.time.seconds, y: reading.height_cm }),
+  Curve.new(
+    @readings.map(reading => Point { x: reading.time.seconds, y: reading.height_cm }),
     max_gap: @max_gap_minutes * 60,
-  }
+  )
 }
 
 // Hundredths of a knot over seconds.
 internal fn CurrentTable.curve(self) -> Curve {
   claim @matches(result)
 
-  Curve {
-    points: @readings.map(reading => Point { x: reading.time.seconds, y: reading.knots.units }),
+  Curve.new(
+    @readings.map(reading => Point { x: reading.time.seconds, y: reading.knots.units }),
     max_gap: @max_gap_minutes * 60,
-  }
+  )
 }

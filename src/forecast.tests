@@ -13,11 +13,11 @@ test "tables become curves, whatever offsets their times have" {
   times = ["00:00:00Z", "02:00:00+01:00"]
   tide = json.decode_strict<TideTable>(table_of(times, `"height_cm": -12`))
   expect tide.curve()
-    == Curve { points: [Point { x: 0, y: -12 }, Point { x: 3600, y: -12 }], max_gap: 3600 }
+    == Curve.new([Point { x: 0, y: -12 }, Point { x: 3600, y: -12 }], max_gap: 3600)
 
   current = json.decode_strict<CurrentTable>(table_of(times, `"knots": -1.5`))
   expect current.curve()
-    == Curve { points: [Point { x: 0, y: -150 }, Point { x: 3600, y: -150 }], max_gap: 3600 }
+    == Curve.new([Point { x: 0, y: -150 }, Point { x: 3600, y: -150 }], max_gap: 3600)
 }
 
 test "readings that are out of order or at the same time are refused" {

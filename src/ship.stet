@@ -127,5 +127,5 @@ pub fn squat_curve(table: SquatTable) -> Curve {
   if points[0].x > 0 { points.insert(0, Point { x: 0, y: 0 }) }
 
   // Squat grows about as the square of speed, so a line between any two rows overstates it.
-  Curve { points, max_gap: Int.max_value() }
+  Curve.new(points, max_gap: Int.max_value())
 }
