@@ -5,6 +5,7 @@ pub module
 
 import json
 import ./src/channel
+import ./src/coverage
 import ./src/deepest
 import ./src/drafts
 import ./src/forecast
@@ -34,6 +35,12 @@ pub fn judge(passage: Passage, departure: Seconds) -> Judgment {
 // Returns the whole minutes from `from` to `to`, both included, that would be cleared.
 pub fn departure_windows(passage: Passage, from: Seconds, to: Seconds) -> List<Window> {
   windows.departure_windows(passage, from, to)
+}
+
+// Returns the whole minutes from `from` to `to`, both included, at which some stretch's tide or
+// current table doesn't cover the ship's time there.
+pub fn uncovered_departures(passage: Passage, from: Seconds, to: Seconds) -> List<Window> {
+  coverage.uncovered_departures(passage, from, to)
 }
 
 // Returns the drafts in the ship's loading that would be cleared, or none if none would.

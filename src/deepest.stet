@@ -11,7 +11,7 @@ import ./loading { are_long_windows, are_passing, can_float_at, is_same_passage,
 import ./passage { Passage }
 import ./safety
 import ./ship { Draft, DraftError, Drafts }
-import ./windows { Window, add_minute, next_to_try, offers }
+import ./windows { Window, add_minutes, next_to_try, offers }
 
 // A window's length is its last minute less its first.
 pub type WindowMinutes = Int where 0 <= it <= 1440
@@ -67,7 +67,7 @@ fn Best.consider(edit self, draft_cm: Draft, start: Seconds) {
   claim @has_considered(old self, draft_cm, start)
 
   if draft_cm > @draft_cm { self = Best { draft_cm } }
-  if draft_cm == @draft_cm { add_minute(edit @starts, start) }
+  if draft_cm == @draft_cm { add_minutes(edit @starts, start, start) }
 }
 
 fn search(passage: Passage, minutes: WindowMinutes, from: Seconds, to: Seconds) -> Best {

@@ -2,6 +2,7 @@
 // from the inputs, and is a check on the proofs' specifications as well as on the code.
 import random { Rng }
 import ./channel { Channel, Margins, Percent, Stretch, TugRule }
+import ./coverage
 import ./deepest { Deepest, deepest_draft }
 import ./drafts
 import ./forecast { CurrentReading, CurrentTable, Forecast, TideReading, TideTable }
@@ -220,6 +221,7 @@ fn compare(seed: u64, cut_cm: Cut? = none) -> List<Verdict> {
   sample = Sample { ..random_sample(edit rng), cut_cm }
   passage = sample.passage()
   open = windows.departure_windows(passage, -600, 3600)
+  uncovered = coverage.uncovered_departures(passage, -600, 3600)
 
   List.filled_by(4, _ => {
     departure = (rng.below(71) - 10) * 60
@@ -235,6 +237,8 @@ fn compare(seed: u64, cut_cm: Cut? = none) -> List<Verdict> {
     }
 
     expect open.any(window => window.first <= departure <= window.last) == (verdict is :cleared)
+    expect uncovered.any(run => run.first <= departure <= run.last)
+      == outcomes.any(outcome => outcome.short.has(:tide) or outcome.short.has(:current))
     verdict
   })
 }

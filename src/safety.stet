@@ -44,6 +44,13 @@ pub spec fn has_data(passage: Passage, leg: Leg, departure: Int) -> Bool {
     and reaches(:squat, passage, leg, departure)
 }
 
+// Whether each stretch's tide and current tables cover the ship's time there.
+pub spec fn is_covered(passage: Passage, departure: Int) -> Bool {
+  every leg in passage.legs {
+    reaches(:tide, passage, leg, departure) and reaches(:current, passage, leg, departure)
+  }
+}
+
 // Whether the ship keeps one of the limits. This only means something if it can be judged.
 pub spec fn keeps(limit: Limit, passage: Passage, leg: Leg, departure: Int) -> Bool {
   from = departure + leg.occupancy.enters

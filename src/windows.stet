@@ -36,7 +36,7 @@ pub fn departure_windows(passage: Passage, from: Seconds, to: Seconds) -> List<W
       }
     }
 
-    if is_cleared(passage, minute) { add_minute(edit windows, minute) }
+    if is_cleared(passage, minute) { add_minutes(edit windows, minute, minute) }
     untried = minute + 60
   }
 
@@ -67,18 +67,18 @@ fn is_cleared(passage: Passage, departure: Seconds) -> Bool {
   passage.legs.all(leg => is_clear(passage, leg, departure))
 }
 
-pub fn add_minute(edit windows: List<Window>, minute: Seconds) {
-  require minute % 60 == 0
-  proved require every window in windows { window.last < minute }
+pub fn add_minutes(edit windows: List<Window>, first: Seconds, last: Seconds) {
+  require first <= last, first % 60 == 0, last % 60 == 0
+  proved require every window in windows { window.last < first }
   claim every departure: Seconds {
     if departure % 60 == 0 {
-      offers(windows, departure) == (offers(old windows, departure) or departure == minute)
+      offers(windows, departure) == (offers(old windows, departure) or first <= departure <= last)
     }
   }
 
-  if windows.last() is some(window) and window.last + 60 == minute {
-    windows[windows.size - 1].last = minute
+  if windows.last() is some(window) and window.last + 60 == first {
+    windows[windows.size - 1].last = last
   } else {
-    windows.push(Window { first: minute, last: minute })
+    windows.push(Window { first, last })
   }
 }
