@@ -24,11 +24,18 @@ Basin        14:38:56  14:55:05      423   3.00     17    361/135          -    
 
 Of the departures from 2027-01-08T02:00:00+01:00 to 2027-01-09T02:00:00+01:00, these would pass:
   2027-01-08T13:30:00+01:00 to 2027-01-08T16:08:00+01:00
+The tide or current tables don't cover the departures from 2027-01-08T02:00:00+01:00 to 2027-01-08T07:59:00+01:00.
+The tide or current tables don't cover the departures from 2027-01-08T21:05:00+01:00 to 2027-01-09T02:00:00+01:00.
 ```
 
 `--depart 2027-01-08T12:00:00+01:00` judges another departure, and `--hours 48` looks that far either
 side of it for ones that would pass (12 by default). The exit code is 0 if the passage is cleared, 1
 if it isn't, 2 for bad input, and 3 if the report couldn't be written.
+
+The last lines give each unbroken run of the search's departures at which some stretch's tide or
+current table doesn't cover the ship's time there, whether or not a limit is also broken. More data
+might open a window in those, or allow a deeper draft. Squat tables, drafts and cuts play no part in
+them, and they never change the exit code.
 
 ### At another draft
 
@@ -165,6 +172,16 @@ agree.
 A `Judgment` has a `Finding` for each stretch, with the same figures and reasons as the report. Ask it
 `breaks(limit)` and `lacks(table)`. A limit that isn't broken may just be unknown, so only the verdict
 or `is_clear()` says that the ship is safe.
+
+A departure that's in no window may just lack data:
+
+```stet
+// Says which departures in the next day the tide or current tables don't cover, as the command does.
+pub fn missing_data(passage: Passage, departure: harbor.Instant) -> Text {
+  runs = harbor.uncovered_departures(passage, departure.seconds, departure.seconds + 24 * 3600)
+  harbor.uncovered_text(runs, departure)
+}
+```
 
 A `Passage` can't be changed. To try another ship or plan, make a new one. For another draft:
 

@@ -70,6 +70,12 @@ pub fn windows_text(windows: [Window], from: Seconds, to: Seconds, departure: In
   report.windows_text(windows, from, to, departure)
 }
 
+// Puts into words what `uncovered_departures` returned, in the departure's offset. It's empty if no
+// departure lacks data.
+pub fn uncovered_text(runs: [Window], departure: Instant) -> Text {
+  report.uncovered_text(runs, departure)
+}
+
 // Puts into words what `passing_drafts` returned for this passage and departure, with the reasons
 // for refusing the draft just beyond each end.
 pub fn drafts_text(passage: Passage, departure: Instant, passing: Drafts?) -> Text

@@ -157,6 +157,15 @@ pub fn windows_text(windows: [Window], from: Seconds, to: Seconds, departure: In
   "Of the departures from {search}, these would pass:\n{window_lines(windows, departure)}"
 }
 
+// One line for each run, and so nothing if there are none.
+pub fn uncovered_text(runs: [Window], departure: Instant) -> Text {
+  runs
+    .map(run => {
+      "The tide or current tables don't cover the departures from {span(run.first, run.last, departure)}.\n"
+    })
+    .join("")
+}
+
 // Also gives the reasons for refusing the draft just beyond each end, if that's in the loading.
 pub fn drafts_text(passage: Passage, departure: Instant, passing: Drafts?) -> Text
     fails DraftError {

@@ -81,6 +81,22 @@ test "a caller can allow for a cut, and gets the command's figures and words" {
   expect harbor.drafts_text(passage, departure, passing).contains("At 1454 cm, Outer Bar: 217 cm")
 }
 
+test "a caller gets the departures that lack data, and the command's words for them" {
+  departure = harbor.read_plan(plan).departure
+  expect missing_data(loadable(), departure)
+    == "The tide or current tables don't cover the departures from 2027-01-08T21:05:00+01:00"
+      + " to 2027-01-09T14:00:00+01:00.\n"
+}
+
+test "a caller is refused each dangerous slip, and can tell where it is" {
+  expect harbor.read_forecast(tables.replace(`"Harbor": {`, `"Spare": {"max_gap_minutes": 61, `))
+    fails json.Error { path: "tides.Spare", .. }
+  expect harbor.read_forecast(tables.replace(": 61", ": 9999"))
+    fails json.Error { path: "tides.Harbor.readings[2].height_cm", .. }
+  expect harbor.read_channel(channel.replace(": 15", ": 0.15"))
+    fails json.Error { path: "stretches[0].margins.under_keel_percent", .. }
+}
+
 test "a null isn't taken for a limit that was left out" {
   (field, value) = each(
     ("bridge_height_cm", "5400"),

@@ -49,8 +49,11 @@ with tempfile.TemporaryDirectory() as folder:
 lines = run.stdout.splitlines()
 
 # The passage takes 301 minutes with nothing to spare, and the surge is felt 6 minutes either way.
-assert lines[-3].endswith("these would pass:"), lines[-3:]
-assert lines[-2:] == [
+assert lines[-5].endswith("these would pass:"), lines[-5:]
+uncovered = "The tide or current tables don't cover the departures from"
+assert lines[-4:] == [
     f"  {time(0)} to {time(SURGE - 6 - 301)}",
     f"  {time(SURGE + 6)} to {time(YEAR - 301)}",
-], lines[-2:]
+    f"{uncovered} {time(-9000 * 60)} to {time(-1)}.",
+    f"{uncovered} {time(YEAR - 300)} to {time(9000 * 60)}.",
+], lines[-4:]

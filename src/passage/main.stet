@@ -86,10 +86,12 @@ fn run(options: Options) -> (Verdict, Text) {
 
   judged = harbor.judge(passage, departure.seconds)
   open = harbor.departure_windows(passage, from, to)
+  uncovered = harbor.uncovered_departures(passage, from, to)
 
   text = harbor.judgment_text(passage, departure, judged)
     + "\n"
     + harbor.windows_text(open, from, to, departure)
+    + harbor.uncovered_text(uncovered, departure)
     + answers
   (judged.verdict, text)
 }

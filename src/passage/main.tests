@@ -32,6 +32,8 @@ test "the example is cleared on the afternoon tide" with scenarios {
 
     Of the departures from 2027-01-08T02:00:00+01:00 to 2027-01-09T02:00:00+01:00, these would pass:
       2027-01-08T13:30:00+01:00 to 2027-01-08T16:08:00+01:00
+    The tide or current tables don't cover the departures from 2027-01-08T02:00:00+01:00 to 2027-01-08T07:59:00+01:00.
+    The tide or current tables don't cover the departures from 2027-01-08T21:05:00+01:00 to 2027-01-09T02:00:00+01:00.
     """
   with_example(() => {
     expect run_command(inputs) == CommandResult { stdout: expected + "\n" }
@@ -49,12 +51,20 @@ test "the window's ends are cleared, and the minutes beside them aren't" with sc
   })
 }
 
+fn uncovered(first: Str, last: Str) -> Text {
+  "The tide or current tables don't cover the departures from {first} to {last}.\n"
+}
+
 test "a departure far outside the tables isn't cleared" with scenarios {
   departure = each("0000-01-01T00:00:00Z", "2027-01-09T14:00:00Z", "9999-12-31T23:59:00Z")
   with_example(() => {
     run = run_command("{inputs} --depart {departure} --hours 100000000")
     expect run.exit_code == 1 and run.stdout.starts_with("NOT CLEARED (data is missing)")
-    expect run.stdout.ends_with("pass:\n  2027-01-08T12:30:00Z to 2027-01-08T15:08:00Z\n")
+    expect run.stdout.ends_with(
+      "pass:\n  2027-01-08T12:30:00Z to 2027-01-08T15:08:00Z\n"
+        + uncovered("0000-01-01T00:00:00Z", "2027-01-08T06:59:00Z")
+        + uncovered("2027-01-08T20:05:00Z", "9999-12-31T23:59:00Z")
+    )
   })
 }
 
@@ -297,7 +307,10 @@ test "after every table has ended, each stretch names the tide and the current" 
     """
   with_example(() => {
     report = expect_report("23:00", summary, [])
-    expect report.ends_with("pass:\n  2027-01-08T13:30:00+01:00 to 2027-01-08T16:08:00+01:00\n")
+    expect report.ends_with(
+      "pass:\n  2027-01-08T13:30:00+01:00 to 2027-01-08T16:08:00+01:00\n"
+        + uncovered("2027-01-08T21:05:00+01:00", "2027-01-09T11:00:00+01:00")
+    )
   })
 }
 
@@ -391,6 +404,15 @@ fn listing(windows: [(Str, Str)]) -> Text {
     .join("")
 }
 
+// How the usual search ends: with these windows, and then the departures before and after the
+// example's tables. Those after them start at `too_late`.
+fn usual_ending(windows: [(Str, Str)], too_late: Str = "21:05") -> Text {
+  "pass:\n"
+    + listing(windows)
+    + uncovered("2027-01-08T02:00:00+01:00", "2027-01-08T07:59:00+01:00")
+    + uncovered("2027-01-08T{too_late}:00+01:00", "2027-01-09T02:00:00+01:00")
+}
+
 fn rows_of(run: CommandResult) -> List<Text> {
   run.stdout.lines().map(line => line.words().list().join(" "))
 }
@@ -405,7 +427,7 @@ test "lightened, the example's mast breaks the bridge's margin" with scenarios {
     run = run_command("{inputs} --draft 1300")
     expect run.exit_code == 1 and run.stdout.starts_with(start + "\n")
     expect rows_of(run).has("Outer Bar 14:00:00 14:23:00 398 10.03 71 407/195 - 1.40/- 0/0")
-    expect run.stdout.ends_with("pass:\n" + listing([("15:48", "16:08")]))
+    expect run.stdout.ends_with(usual_ending([("15:48", "16:08")]))
   })
 }
 
@@ -416,7 +438,7 @@ test "deeper, the example squats more and needs more under its keel" with scenar
     expect run.exit_code == 0
     expect rows_of(run).has("Outer Bar 14:00:00 14:23:00 398 10.03 77 251/218 - 1.40/- 0/0")
     expect rows_of(run).has("High Bridge 14:36:46 14:42:07 422 5.38 50 322/145 328/200 0.73/- 2/0")
-    expect run.stdout.ends_with("pass:\n" + listing([("13:31", "16:01")]))
+    expect run.stdout.ends_with(usual_ending([("13:31", "16:01")]))
   })
 }
 
@@ -496,7 +518,7 @@ test "a tall mast only fits near low water, and a short window isn't listed" wit
     change("ship.json", "4750", "4920")
     expect_answers("", 1, answers)
     expect run_command("{inputs} --draft 1170").stdout
-      .ends_with("pass:\n" + listing([("09:23", "09:54"), ("19:45", "19:55")]))
+      .ends_with(usual_ending([("09:23", "09:54"), ("19:45", "19:55")]))
   })
 }
 
@@ -567,8 +589,8 @@ fn end_before(path: Str, marker: Str, ending: Str) {
   write_file(path, text.cut_text(marker).0 + ending)
 }
 
-fn expect_only_window(run: CommandResult, first: Str, last: Str) {
-  expect run.stdout.ends_with("pass:\n" + listing([(first, last)]))
+fn expect_anchorage_window(run: CommandResult, first: Str, last: Str) {
+  expect run.stdout.ends_with(usual_ending([(first, last)], too_late: "21:23"))
 }
 
 test "a cut lowers the tide and the keel, and the first line says so" with scenarios {
@@ -581,7 +603,7 @@ test "a cut lowers the tide and the keel, and the first line says so" with scena
     expect run.exit_code == 0 and run.stdout.starts_with(start + "\n\n")
     expect rows_of(run).has("Outer Bar 14:00:00 14:23:00 368 10.03 71 332/202 - 1.40/- 0/0")
     expect rows_of(run).has("Narrows 14:21:47 14:37:59 382 7.30 79 308/135 - 1.01/2.00 0/0")
-    expect_only_window(run, "13:30", "16:08")
+    expect_anchorage_window(run, "13:30", "16:08")
   })
 }
 
@@ -591,13 +613,13 @@ test "a cut may use up all that's to spare, and no more" with scenarios {
     expect exact.exit_code == 0
     expect exact.stdout.lines()[1]
       == "Tightest point: Outer Bar, 202 cm under the keel at 14:00:00, 0 cm to spare"
-    expect_only_window(exact, "14:00", "15:37")
+    expect_anchorage_window(exact, "14:00", "15:37")
 
     over = run_command("{inputs} --cut 161")
     expect over.exit_code == 1
     expect over.stdout.lines()[1] == "  Outer Bar: 201 cm under the keel at 14:00:00, 1 cm short"
     expect over.stdout.lines()[2].starts_with("Tightest point")
-    expect_only_window(over, "14:03", "15:36")
+    expect_anchorage_window(over, "14:03", "15:36")
   })
 }
 
@@ -610,7 +632,7 @@ test "--draft allows for the cut" with scenarios {
     expect run_command("{inputs} --draft 1460").exit_code == 0
     run = run_command("{inputs} --draft 1460 --cut 30")
     expect run.exit_code == 1 and run.stdout.starts_with(start + "\n")
-    expect_only_window(run, "14:24", "15:16")
+    expect_anchorage_window(run, "14:24", "15:16")
   })
 }
 
@@ -684,7 +706,7 @@ test "a cut doesn't clear a mast that's too tall, or offer a lighter draft" with
     run = run_command("{inputs} --draft 1300 --cut 30")
     expect run.stdout.lines()[1]
       == "  High Bridge: 178 cm below the bridge at 14:42:07, 22 cm short"
-    expect_only_window(run, "15:48", "16:08")
+    expect run.stdout.ends_with(usual_ending([("15:48", "16:08")]))
     expect_answers("--draft 1300 --cut 30", 1, answers)
   })
 }
@@ -836,7 +858,7 @@ test "a tide may be 2000 cm from chart datum, and no further" with scenarios {
     change("forecast.json", `"height_cm": 61`, "\"height_cm\": {limit}")
     run = run_command(inputs)
     expect run.exit_code == 0
-    expect_only_window(run, "13:30", "16:08")
+    expect run.stdout.ends_with(usual_ending([("13:30", "16:08")]))
 
     change("forecast.json", "\"height_cm\": {limit}", "\"height_cm\": {beyond}")
     expect_refusal("tides.Harbor.readings[2]")
@@ -867,5 +889,67 @@ test "a percentage may be 0 or 1" with scenarios {
     run = run_command("{inputs} --draft 1500")
     expect run.exit_code == 0
     expect rows_of(run).has("Outer Bar 14:00:00 14:23:00 398 10.03 80 198/100 - 1.40/- 0/0")
+  })
+}
+
+test "only the part of the search that lacks data is named, and a short squat table isn't"
+    with scenarios {
+  window = "pass:\n" + listing([("13:30", "16:08")])
+  with_example(() => {
+    give_loading()
+    expect run_command("{inputs} --hours 7").stdout
+      .ends_with(window + uncovered("2027-01-08T07:00:00+01:00", "2027-01-08T07:59:00+01:00"))
+    expect run_command("{inputs} --hours 6").stdout.ends_with(window)
+
+    change("plan.json", "inbound", "outbound")
+    report = run_command("{inputs} --hours 6").stdout
+    expect report.contains("beyond the squat table") and not report.contains("don't cover")
+  })
+}
+
+test "a search that runs out of tides says so, before --deepest's answers" with scenarios {
+  ending = """
+    Of the departures from 2027-01-07T21:30:00+01:00 to 2027-01-08T21:30:00+01:00, these would pass:
+      2027-01-08T08:00:00+01:00 to 2027-01-08T09:54:00+01:00
+    The tide or current tables don't cover the departures from 2027-01-07T21:30:00+01:00 to 2027-01-08T07:59:00+01:00.
+    The tide or current tables don't cover the departures from 2027-01-08T13:05:00+01:00 to 2027-01-08T21:30:00+01:00.
+
+    At this departure, drafts from 1100 to 1173 cm would pass.
+      At 1174 cm, Outer Bar: 176 cm under the keel at 09:30:00, 1 cm short
+    The deepest draft with a window of at least 30 min is 1170 cm:
+      2027-01-08T09:23:00+01:00 to 2027-01-08T09:54:00+01:00
+    """
+  with_example(() => {
+    give_loading()
+    end_table_with(`14:00:00+01:00", "height_cm": 398`)
+    run = run_command("{inputs} --draft 1150 --deepest --depart 2027-01-08T09:30:00+01:00")
+    expect run.exit_code == 0 and run.stdout.ends_with(ending + "\n")
+  })
+}
+
+test "a hole in a current table is named, whether or not a limit is broken" with scenarios {
+  hole = uncovered("2027-01-08T13:18:00+01:00", "2027-01-08T15:59:00+01:00")
+  with_example(() => {
+    give_loading()
+    change("forecast.json", `{"time": "2027-01-08T15:00:00+01:00", "knots": 0.3},`, "")
+    run = run_command("{inputs} --hours 6")
+    expect run.exit_code == 1
+    expect run.stdout.ends_with("pass:\n" + listing([("16:00", "16:08")]) + hole)
+
+    cut = run_command("{inputs} --hours 6 --cut 500")
+    expect cut.exit_code == 1 and cut.stdout.starts_with("NOT CLEARED (a limit is broken)")
+    expect cut.stdout.ends_with(" would pass.\n" + hole)
+  })
+}
+
+test "a search that's all beyond the tables says so" with scenarios {
+  ending = """
+    No departure from 2027-01-10T02:00:00+01:00 to 2027-01-11T02:00:00+01:00 would pass.
+    The tide or current tables don't cover the departures from 2027-01-10T02:00:00+01:00 to 2027-01-11T02:00:00+01:00.
+    """
+  with_example(() => {
+    give_loading()
+    run = run_command("{inputs} --depart 2027-01-10T14:00:00+01:00")
+    expect run.exit_code == 1 and run.stdout.ends_with(ending + "\n")
   })
 }
