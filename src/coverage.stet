@@ -1,9 +1,11 @@
 // Finds the departures that the tide or current tables don't cover.
 import ./curve { Span }
 import ./instant { Seconds }
+import ./judgment { judge }
 import ./passage { Passage }
 import ./safety
-import ./windows { Window, add_minutes, offers }
+import ./units { Cut }
+import ./windows { Window, add_minutes, departure_windows, offers }
 
 // Finds the whole minutes from `from` to `to`, both included, at which some stretch's tide or
 // current table doesn't cover the ship's time there. It steps from one end of a table's part to the
@@ -45,6 +47,45 @@ pub fn uncovered_departures(passage: Passage, from: Seconds, to: Seconds) -> Lis
   }
 
   runs
+}
+
+// A search says that a departure lacks data just when judging it would.
+pub proof fn runs_agree_with_judgments(
+  passage: Passage,
+  from: Seconds,
+  to: Seconds,
+  departure: Seconds,
+) {
+  require from <= departure <= to, departure % 60 == 0
+  claim if uncovered_departures(passage, from, to) returns runs
+      and judge(passage, departure) returns judgment {
+    offers(runs, departure)
+      == any finding in judgment.findings { finding.lacks(:tide) or finding.lacks(:current) }
+  }
+}
+
+// A controller is never offered a departure and also told that it lacks data.
+pub proof fn no_run_is_offered(passage: Passage, from: Seconds, to: Seconds, departure: Seconds) {
+  require departure % 60 == 0
+  claim if uncovered_departures(passage, from, to) returns runs
+      and departure_windows(passage, from, to) returns open {
+    not (offers(runs, departure) and offers(open, departure))
+  }
+}
+
+// The runs are the same at any draft, and with any cut.
+pub proof fn drafts_and_cuts_play_no_part(
+  passage: Passage,
+  draft_cm: Int,
+  cut_cm: Cut,
+  departure: Int,
+) {
+  claim if passage.at_draft(draft_cm) returns drafted {
+    safety.is_covered(drafted, departure) == safety.is_covered(passage, departure)
+  }
+
+  claim safety.is_covered(passage.with_cut(cut_cm), departure)
+    == safety.is_covered(passage, departure)
 }
 
 // Returns departures that are all covered, with no covered one between `from` and the first of

@@ -132,8 +132,9 @@ pub proof fn a_broken_limit_stays_broken(
       and finding.breaks(limit)
       and (finding.lacks(:tide) or identical(other.tide, leg.tide))
       and (finding.lacks(:current) or identical(other.current, leg.current))
-      and (finding.lacks(:current) or finding.lacks(:squat) or identical(other.squat, leg.squat)) {
-    measure(passage, other, departure).breaks(limit)
+      and (finding.lacks(:current) or finding.lacks(:squat) or identical(other.squat, leg.squat))
+      and measure(passage, other, departure) returns later {
+    later.breaks(limit)
   }
 }
 
