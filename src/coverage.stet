@@ -24,7 +24,6 @@ pub fn uncovered_departures(passage: Passage, from: Seconds, to: Seconds) -> Lis
   var runs = List<Window>(), minute: Int = from.ceil_div(60) * 60
   while minute <= to {
     invariant from <= minute and minute % 60 == 0
-    invariant every run in runs { run.last < minute }
     invariant every departure: Seconds {
       if departure % 60 == 0 {
         offers(runs, departure)

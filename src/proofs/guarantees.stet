@@ -273,6 +273,7 @@ proof fn figures_allow_for(fall: Fraction, cut: Int, predicted: Conditions, find
   require is_no_worse(predicted, finding), has_room_for(cut, predicted, finding)
   claim is_no_worse(predicted.after(fall), finding)
 
+  // The keel's figure already has the whole cut taken off, and the fall is no more than that.
   if finding.under_keel is some(keel) {
     least_difference(predicted.under_keel, fall, keel.actual_cm + cut, cut)
   }
