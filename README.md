@@ -30,7 +30,9 @@ The tide or current tables don't cover the departures from 2027-01-08T21:05:00+0
 
 `--depart 2027-01-08T12:00:00+01:00` judges another departure, and `--hours 48` looks that far either
 side of it for ones that would pass (12 by default). The exit code is 0 if the passage is cleared, 1
-if it isn't, 2 for bad input, and 3 if the report couldn't be written.
+if it isn't, 2 for bad input, and 3 if the report couldn't be written. **Help also exits with 0,** even
+after the four files, so a script that's given `-h` in place of `--hours` mustn't take that for a
+clearance. A cleared ship's report begins with `CLEARED`.
 
 The last lines give each unbroken run of the search's departures at which some stretch's tide or
 current table doesn't cover the ship's time there, whether or not a limit is also broken. More data
@@ -125,16 +127,20 @@ write those for "unknown". The fields marked ? may be left out.
 | - a loading | `lightest_cm` and `deepest_cm`: the drafts that the ship can float at, both included |
 | Plan | `departure`, `direction` (`inbound` or `outbound`), and `stretches`, which gives for each name the `knots` over the ground and `tugs`? (0) |
 
-Slips that could clear an unsafe ship are bad input, even in a table that no stretch uses:
+Three slips that could clear an unsafe ship are bad input, even in a table that no stretch uses:
 
 - A `max_gap_minutes` over 60, unless all of the table's readings have the same value, as in still
   water. So a table of only high and low waters won't do.
 - A tide reading above 2000 cm or below -2000 cm, such as a gauge's 9999 for "no reading".
 - An `under_keel_percent` above 0 and below 1. Write 15 for 15%, and not 0.15.
 
-**Give tide readings every six minutes.** The tide is taken to run straight between readings, and the
-real one curves. Hourly readings can overstate the water by about 1.6% of the tide's range, which is
-13 cm on an 8 m tide. Near high water they understate it by as much, which flatters a bridge.
+**Lesser slips are still believed,** such as a tide of 999, a squat of 0 or currents without their
+signs. Any of those can clear an unsafe ship, so check the inputs.
+
+**Give tide and current readings every six minutes.** Both are taken to run straight between readings,
+and the real ones curve. Hourly readings can overstate the water by about 1.6% of the tide's range,
+which is 13 cm on an 8 m tide. Near high water they understate it by as much, which flatters a bridge.
+They also miss a current's peak, so that one of 2.06 knots can read as 1.99.
 
 **Plan each stretch at a speed that the ship is already down to as its bow enters.** A ship that
 carries more speed in sinks further than reported. In the example's Narrows, the squat is 79 cm at the
@@ -227,7 +233,8 @@ A `Cut` is 0 to 500, and any other number panics, so test one from outside with 
 ## What's proved, and what's only tested
 
 The proofs run from the four inputs, once they've been read, to what `judge`, `departure_windows`,
-`passing_drafts` and `deepest_draft` return. They take the inputs to be true, and assume that:
+`uncovered_departures`, `passing_drafts` and `deepest_draft` return. They take the inputs to be true,
+and assume that:
 
 - Tides, currents and squat run straight between their tables' readings. Real tides and currents
   curve, so a ship can meet worse than hourly readings show.
@@ -273,6 +280,9 @@ the lowest tide. **So a safe passage can be refused,** for its keel or as "beyon
 - The tightest point is the keel or bridge clearance in the report's table with the least to spare.
   Ties go to the stretch sailed first, and then to the keel.
 - The windows hold just those whole minutes of the search that would be cleared.
+- The runs that lack data hold just those whole minutes of the search at which a judgment lacks some
+  stretch's tide or current table. They're in order, no two could be joined, and none of their minutes
+  is in a window. They're the same at any draft and with any cut ([src/coverage.stet](src/coverage.stet)).
 
 **Proved of other drafts** ([src/loading.stet](src/loading.stet)):
 
@@ -297,12 +307,13 @@ the lowest tide. **So a safe passage can be refused,** for its keel or as "beyon
 **Only tested:**
 
 - Reading the inputs and the options, including that a `null`, a misspelled field or a loading that
-  doesn't fit the ship is refused.
+  doesn't fit the ship is refused, that inputs just short of the three slips are accepted, and that a
+  message names the table.
 - That the command judges the departure, draft and cut that it was given, and searches the right span.
 - That both of `--deepest`'s answers allow for `--cut` and ignore `--draft`, and the reasons that it
   lists for the draft beyond each end.
 - That harbor.stet passes a caller's arguments on unchanged.
-- That a search skips the holes in a table quickly.
+- That a search skips the holes in a table quickly, and so does finding the runs that lack data.
 - Putting the results into words, including the order of the reasons, the `?` cells, times of day
   and the exit code.
 - Which name a refused set of inputs is blamed on, and which time is given for a clearance when the
@@ -310,10 +321,12 @@ the lowest tide. **So a safe passage can be refused,** for its keel or as "beyon
 - That the code doesn't panic, since the proofs only cover calls that return. It's tried on the
   largest and smallest inputs.
 
-**Checked at run time:** numbers' ranges and the order of tables, as the inputs are read or built.
+**Checked at run time:** numbers' ranges, the order of tables and the three slips, as the inputs are
+read or built. It's proved that no inputs that pass those checks have one of the slips, in any table
+or margins ([src/guarantees.stet](src/guarantees.stet)).
 
-Tests also compare verdicts, reasons, tightest margins and windows with a model that sails random
-harbors a second at a time, and compare both answers on drafts with trying every draft in turn, each with
-and without a cut.
+Tests also compare verdicts, reasons, tightest margins, windows and the runs that lack data with a model
+that sails random harbors a second at a time, and compare both answers on drafts with trying every draft
+in turn, each with and without a cut.
 Searching a year of six-minute readings over 50 stretches takes about five seconds. With `--deepest`,
 the widest loading and the longest window, it takes about 25.
