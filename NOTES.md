@@ -31,7 +31,7 @@ None.
 
 ## Other rules
 - Tides run straight between readings. Readings more than an hour apart count as missing data,
-  unless they all have the same value and the table allows a longer gap.
+  unless the table allows a longer gap, which only one whose readings all have the same value may.
 - Planned speeds are over the ground, so the current changes how far the hull sinks, and not when
   the ship arrives. The ship is already down to a stretch's speed as its bow enters.
 - Bridge heights are measured from chart datum, like depths and tides, and not from high water.
