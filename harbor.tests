@@ -1,31 +1,15 @@
-import json { Json, Tree }
+import json { Json }
+import ./src/places { places, spoiled }
 
-// The path of every value in `tree`, starting with its own.
-fn paths(tree: Tree) -> List<List<Text>> {
-  var found: List<List<Text>> = [[]]
-  match tree {
-    :list(items) => for i, item in items {
-      for path in paths(item) { found.push(["{i}"] + path) }
-    }
-    :object(fields) => for i, name in fields.names {
-      for path in paths(fields.values[i]) { found.push([name] + path) }
-    }
-    else => {}
-  }
-
-  found
-}
-
-// `input` has to be accepted as it is, and to be refused if any one value in it is null.
+// `input` has to be accepted as it is, and to be refused if it or any one value in it is null.
 fn expect_no_nulls<T: Json + Owned>(input: T, reader: fn([u8]) -> T fails json.Error) {
   text = json.encode(input)
   _ = reader(text)
 
+  expect reader("null") fails json.Error { .. }
   tree = json.parse(text).tree()
-  for path in paths(tree) {
-    var blanked = copy tree
-    expect blanked.put_at(path.map(step => step[..]), :null)
-    expect reader(blanked.json()) fails json.Error { .. }
+  for place in places(tree) {
+    expect reader(spoiled(tree, place, "null")) fails json.Error { .. }
   }
 }
 

@@ -15,21 +15,15 @@ fn Sample.deepest(
   })
 }
 
-fn loadable() -> Sample {
-  var sample = Sample.new()
-  sample.set_loading(1, 4999)
-  sample
-}
-
 test "a window's length is its last minute less its first" {
-  expect loadable().deepest(each(0, 4)) == (1082, [(0, 4)])
-  expect loadable().deepest(5) is none
+  expect Sample.loadable().deepest(each(0, 4)) == (1082, [(0, 4)])
+  expect Sample.loadable().deepest(5) is none
 }
 
 test "only the part of a window that's inside the search counts" {
-  expect loadable().deepest(2, 1, 239) == (1082, [(1, 3)])
-  expect loadable().deepest(3, 1, 239) is none
-  expect loadable().deepest(0, 120, 60) is none
+  expect Sample.loadable().deepest(2, 1, 239) == (1082, [(1, 3)])
+  expect Sample.loadable().deepest(3, 1, 239) is none
+  expect Sample.loadable().deepest(0, 120, 60) is none
 }
 
 test "a ship with no loading is refused, even if there's nothing to search" {
@@ -37,7 +31,7 @@ test "a ship with no loading is refused, even if there's nothing to search" {
 }
 
 test "a window doesn't reach across a hole in the tide table" {
-  var sample = loadable()
+  var sample = Sample.loadable()
   sample.set_current(List.filled(30, Flow.units(0)))
   sample.channel.stretches.truncate(1)
   _ = sample.plan.stretches.swap_remove("reach")
@@ -53,7 +47,7 @@ test "a window doesn't reach across a hole in the tide table" {
 
 test "a window needs one draft that passes all through it" {
   // The tide rises 10 cm a minute, and each minute has some draft that passes.
-  var sample = loadable()
+  var sample = Sample.loadable()
   sample.set_current(List.filled(16, Flow.units(0)))
   sample.set_tide(List.filled_by(16, i => i * 60))
   expect sample.deepest(0, 0, 1800) == (1332, [(30, 30)])

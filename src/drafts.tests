@@ -5,15 +5,9 @@ fn Sample.passing(self) -> (Int, Int)? {
   passing_drafts(@passage(), 0).map(drafts => (drafts.lightest_cm, drafts.deepest_cm))
 }
 
-fn loadable() -> Sample {
-  var sample = Sample.new()
-  sample.set_loading(1, 4999)
-  sample
-}
-
 test "the bridge sets the lightest draft, and the keel the deepest" {
   // At 1082 cm the bar needs 109 cm for squat and 109 cm of margin, which is all of its 1300.
-  expect loadable().passing() == (700, 1082)
+  expect Sample.loadable().passing() == (700, 1082)
 }
 
 test "no draft outside the loading is offered" {
@@ -35,13 +29,13 @@ test "a tug rule caps the draft only if it asks for more than is planned" {
     (TugRule { tugs: 2, draft_over_cm: 800, length_over_m: 185.2 }, (700, 1082)),
     (TugRule { tugs: 2 }, none),
   )
-  var sample = loadable()
+  var sample = Sample.loadable()
   sample.channel.stretches[1].tug_rules = [rule]
   expect sample.passing() == expected
 }
 
 test "a slower row with more squat still counts" {
-  var sample = loadable()
+  var sample = Sample.loadable()
   sample.ship.squat["s"] = [
     SquatRow { knots: 2, squat_cm: 100 },
     SquatRow { knots: 4, squat_cm: 0 },
@@ -51,7 +45,7 @@ test "a slower row with more squat still counts" {
 }
 
 test "no draft passes where a table falls short" {
-  var sample = loadable()
+  var sample = Sample.loadable()
   match each(0, 1, 2) {
     0 => sample.set_tide([0, 0, 0])
     1 => sample.set_current([0, 0, 0])

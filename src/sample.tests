@@ -52,6 +52,13 @@ pub fn Sample.new() -> Sample {
   sample
 }
 
+// The same, with the widest loading that its ship can have.
+pub fn Sample.loadable() -> Sample {
+  var sample = Sample.new()
+  sample.set_loading(1, 4999)
+  sample
+}
+
 pub fn Sample.set_tide(edit self, heights: [TideHeight]) {
   @forecast.tides["t"] = TideTable {
     readings: List.filled_by(heights.size, i => TideReading {

@@ -1,6 +1,7 @@
 // These tests run the real main on a simulated machine that has the example's files.
-import json { Tree }
+import json
 import server/scenarios { CommandResult, read_file, run_command, start_command, write_file }
+import ../places { places, spoiled }
 
 const example = embed "../../example/"
 const inputs = "channel.json forecast.json ship.json plan.json"
@@ -749,37 +750,16 @@ test "a mistake in a table or a plan's stretch names it, and keeps its line" wit
   })
 }
 
-// Every value below `tree`, with the steps that lead to it and its place as a message writes it.
-fn places(tree: Tree) -> List<(List<Text>, Text)> {
-  var found = List<(List<Text>, Text)>()
-  match tree {
-    :list(items) => for i, item in items {
-      found.push((["{i}"], "[{i}]"))
-      for (steps, place) in places(item) { found.push((["{i}"] + steps, "[{i}]{place}")) }
-    }
-    :object(fields) => for i, name in fields.names {
-      found.push(([name], ".{name}"))
-      for (steps, place) in places(fields.values[i]) {
-        found.push(([name] + steps, ".{name}{place}"))
-      }
-    }
-    else => {}
-  }
-
-  found
-}
-
 test "a wrong value or a stray field anywhere is refused with its whole place" with scenarios {
   path = each("channel.json", "forecast.json", "ship.json", "plan.json")
   is_on_one_line = each(true, false)
   wrong = each("true", "null", `{"stray": 1}`)
   with_example(() => {
     tree = json.parse(read_file(path) else panic("the example has that file")).tree()
-    for (steps, place) in places(tree) {
-      var spoiled = copy tree
-      expect spoiled.put_at(steps.map(step => step[..]), json.parse(wrong).tree())
-      write_file(path, if is_on_one_line { spoiled.json() } else { json.pretty(spoiled.json()) })
-      expect_refusal("{path}: \"{place.trim_prefix(".")}")
+    for place in places(tree) {
+      text = spoiled(tree, place, wrong)
+      write_file(path, if is_on_one_line { text } else { json.pretty(text) })
+      expect_refusal("{path}: \"{place.text}")
     }
   })
 }
