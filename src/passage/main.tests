@@ -1,5 +1,5 @@
 // These tests run the real main on a simulated machine that has the example's files.
-import json
+import json { Tree }
 import server/scenarios { CommandResult, read_file, run_command, start_command, write_file }
 import ../places { places, spoiled }
 
@@ -13,10 +13,76 @@ fn with_example(scene: fn()) {
   })
 }
 
-fn change(path: Str, before: Str, after: Str) {
-  text = read_file(path) else panic("the example has that file")
+fn text_of(file: Str) -> Text { read_file(file) else panic("the example has that file") }
+
+// Replaces text wherever it is in a file. This keeps the file's lines, and can write bad JSON.
+fn change(file: Str, before: Str, after: Str) {
+  text = text_of(file)
   expect text.contains(before)
-  write_file(path, text.replace(before, after))
+  write_file(file, text.replace(before, after))
+}
+
+// Edits the value that `steps` lead to. This lays the whole file out again.
+fn edit_json(file: Str, steps: [Str], edit_value: fn(edit Tree)) {
+  var tree = json.parse(text_of(file)).tree()
+  expect tree.edit_at(steps, edit_value) is not none
+  write_file(file, json.pretty(tree.json()))
+}
+
+// Keeps just some of a table's readings, by their time of day, such as "14:00".
+fn keep_readings(kind: Str, name: Str, is_kept: fn(Str) -> Bool) {
+  edit_json("forecast.json", [kind, name, "readings"], readings => {
+    :list(all) = readings else panic("readings are a list")
+    kept = all.filter(reading => is_kept(reading.at("time").text()[11..16]))
+    expect kept.size < all.size
+    readings = :list(kept)
+  })
+}
+
+const usual_loading = `{"lightest_cm": 1100, "deepest_cm": 1550}`
+
+fn give_loading(loading: Str = usual_loading) {
+  change("ship.json", `"squat":`, "\"loading\": {loading}, \"squat\":")
+}
+
+fn expect_refusal(message: Str, options: Str = "") {
+  run = run_command("{inputs} {options}")
+  expect run.exit_code == 2 and run.stdout == ""
+  expect run.stderr.contains(message)
+}
+
+// `--deepest` has to add a blank line and `answers` to the report, and keep its exit code.
+fn expect_answers(options: Str, exit_code: Int, answers: Str) {
+  report = run_command("{inputs} {options}")
+  expect report.exit_code == exit_code
+  expect run_command("{inputs} {options} --deepest")
+    == CommandResult { ..report, stdout: "{report.stdout}\n{answers}\n" }
+}
+
+// The report's lines, without the padding in its table.
+fn rows_of(run: CommandResult) -> List<Text> {
+  run.stdout.lines().map(line => line.words().list().join(" "))
+}
+
+// The lines that list these windows of the example's day.
+fn listing(windows: [(Str, Str)]) -> Text {
+  windows
+    .map(((first, last)) => "  2027-01-08T{first}:00+01:00 to 2027-01-08T{last}:00+01:00\n")
+    .join("")
+}
+
+// The line that says that these departures lack data.
+fn uncovered(first: Str, last: Str) -> Text {
+  "The tide or current tables don't cover the departures from {first} to {last}.\n"
+}
+
+// How the usual search ends: with these windows, and then the departures before and after the
+// example's tables. Those after them start at `too_late`.
+fn usual_ending(windows: [(Str, Str)], too_late: Str = "21:05") -> Text {
+  "pass:\n"
+    + listing(windows)
+    + uncovered("2027-01-08T02:00:00+01:00", "2027-01-08T07:59:00+01:00")
+    + uncovered("2027-01-08T{too_late}:00+01:00", "2027-01-09T02:00:00+01:00")
 }
 
 test "the example is cleared on the afternoon tide" with scenarios {
@@ -52,10 +118,6 @@ test "the window's ends are cleared, and the minutes beside them aren't" with sc
   })
 }
 
-fn uncovered(first: Str, last: Str) -> Text {
-  "The tide or current tables don't cover the departures from {first} to {last}.\n"
-}
-
 test "a departure far outside the tables isn't cleared" with scenarios {
   departure = each("0000-01-01T00:00:00Z", "2027-01-09T14:00:00Z", "9999-12-31T23:59:00Z")
   with_example(() => {
@@ -67,12 +129,6 @@ test "a departure far outside the tables isn't cleared" with scenarios {
         + uncovered("2027-01-08T20:05:00Z", "9999-12-31T23:59:00Z")
     )
   })
-}
-
-fn expect_refusal(message: Str, options: Str = "") {
-  run = run_command("{inputs} {options}")
-  expect run.exit_code == 2 and run.stdout == ""
-  expect run.stderr.contains(message)
 }
 
 test "a misspelled limit is refused" with scenarios {
@@ -204,21 +260,13 @@ test "each kind of limit in the files can refuse the example" with scenarios {
   })
 }
 
-// Ends a table of the forecast with the given reading, by dropping the ones after it.
-fn end_table_with(reading: Str) {
-  (before, after) = (read_file("forecast.json") else panic("the example has it")).cut_text(reading)
-  (_, rest) = (after else panic("the example has that reading")).cut(']')
-  write_file("forecast.json", "{before}{reading}\}]{rest else panic("its list ends")}")
-}
-
 // Expects a refusal that starts with these lines and has these rows, given without their padding.
 fn expect_report(time: Str, summary: Str, rows: [Str]) -> Text {
   run = run_command("{inputs} --depart 2027-01-08T{time}:00+01:00")
   expect run.exit_code == 1
   expect run.stdout.cut_text("\n\n").0 == summary
 
-  lines = run.stdout.lines().map(line => line.words().list().join(" "))
-  for row in rows { expect lines.has(row) }
+  for row in rows { expect rows_of(run).has(row) }
   run.stdout
 }
 
@@ -266,7 +314,7 @@ test "a short tide table doesn't hide the current or the tugs" with scenarios {
     Tightest point: unknown
     """
   with_example(() => {
-    end_table_with(`12:00:00+01:00", "height_cm": 220`)
+    keep_readings("tides", "Harbor", time => time <= "12:00")
     _ = expect_report("12:00", summary, [
       "Narrows 12:21:47 12:38:22 ? 5.83 54 ? - 2.23/2.00 0/1",
       "High Bridge 12:36:46 12:42:07 ? 3.85 22 ? ? 2.18/- 2/0",
@@ -285,7 +333,7 @@ test "a short current table doesn't hide a keel that's short even without squat"
     Tightest point that could be measured: Basin, 124 cm under the keel at 11:38:56, 11 cm short
     """
   with_example(() => {
-    end_table_with(`09:00:00+01:00", "knots": -0.1`)
+    keep_readings("currents", "Narrows", time => time <= "09:00")
     _ = expect_report("11:00", summary, [
       "Outer Bar 11:00:00 11:23:00 126 ? ? ? - ? ?",
       "High Bridge 11:36:46 11:42:07 183 ? ? ? 458/200 ? ?",
@@ -358,12 +406,6 @@ test "a report that's lost doesn't count as a clearance" with scenarios {
   })
 }
 
-const usual_loading = `{"lightest_cm": 1100, "deepest_cm": 1550}`
-
-fn give_loading(loading: Str = usual_loading) {
-  change("ship.json", `"squat":`, "\"loading\": {loading}, \"squat\":")
-}
-
 test "a loading alone changes nothing in the report" with scenarios {
   loading = each(usual_loading, `{"lightest_cm": 1100, "deepest_cm": 6094}`)
   with_example(() => {
@@ -396,26 +438,6 @@ test "a loading that puts a squat out of range is refused by name" with scenario
     change("ship.json", "137", "900000")
     expect_refusal("loading")
   })
-}
-
-// The lines that list these windows of the example's day.
-fn listing(windows: [(Str, Str)]) -> Text {
-  windows
-    .map(((first, last)) => "  2027-01-08T{first}:00+01:00 to 2027-01-08T{last}:00+01:00\n")
-    .join("")
-}
-
-// How the usual search ends: with these windows, and then the departures before and after the
-// example's tables. Those after them start at `too_late`.
-fn usual_ending(windows: [(Str, Str)], too_late: Str = "21:05") -> Text {
-  "pass:\n"
-    + listing(windows)
-    + uncovered("2027-01-08T02:00:00+01:00", "2027-01-08T07:59:00+01:00")
-    + uncovered("2027-01-08T{too_late}:00+01:00", "2027-01-09T02:00:00+01:00")
-}
-
-fn rows_of(run: CommandResult) -> List<Text> {
-  run.stdout.lines().map(line => line.words().list().join(" "))
 }
 
 test "lightened, the example's mast breaks the bridge's margin" with scenarios {
@@ -463,14 +485,6 @@ test "--draft needs a loading, and has to be within it" with scenarios {
       expect run_command("{inputs} --draft {draft}").exit_code == 1
     }
   })
-}
-
-// `--deepest` has to add a blank line and `answers` to the report, and keep its exit code.
-fn expect_answers(options: Str, exit_code: Int, answers: Str) {
-  report = run_command("{inputs} {options}")
-  expect report.exit_code == exit_code
-  expect run_command("{inputs} {options} --deepest")
-    == CommandResult { ..report, stdout: "{report.stdout}\n{answers}\n" }
 }
 
 test "--deepest gives the same two answers at any --draft" with scenarios {
@@ -559,7 +573,7 @@ test "no draft is offered beyond the tide table" with scenarios {
     """
   with_example(() => {
     give_loading()
-    end_table_with(`15:00:00+01:00", "height_cm": 438`)
+    keep_readings("tides", "Harbor", time => time <= "15:00")
     expect_answers("--depart 2027-01-08T14:30:00+01:00", 1, answers)
   })
 }
@@ -574,20 +588,19 @@ test "--deepest needs a loading, and --window needs --deepest" with scenarios {
   })
 }
 
-// A ship with a loading, on a passage that has only the Outer Bar and the Narrows.
+// A passage that has only the Outer Bar and the Narrows, and so no bridge.
 fn with_anchorage(scene: fn()) {
   with_example(() => {
-    give_loading()
-    end_before("channel.json", ",\n    \{\n      \"name\": \"High Bridge\"", "]\}")
-    end_before("plan.json", ",\n    \"High Bridge\"", "\}\}")
+    for (position, name) in [("3", "Basin"), ("2", "High Bridge")] {
+      edit_json("channel.json", ["stretches"], list => {
+        expect list.remove_at([position]) is not none
+      })
+
+      edit_json("plan.json", ["stretches"], steps => { expect steps.remove(name) is not none })
+    }
+
     scene()
   })
-}
-
-fn end_before(path: Str, marker: Str, ending: Str) {
-  text = read_file(path) else panic("the example has that file")
-  expect text.contains(marker)
-  write_file(path, text.cut_text(marker).0 + ending)
 }
 
 fn expect_anchorage_window(run: CommandResult, first: Str, last: Str) {
@@ -630,6 +643,7 @@ test "--draft allows for the cut" with scenarios {
       Outer Bar: 211 cm under the keel at 14:00:00, 8 cm short
     """
   with_anchorage(() => {
+    give_loading()
     expect run_command("{inputs} --draft 1460").exit_code == 0
     run = run_command("{inputs} --draft 1460 --cut 30")
     expect run.exit_code == 1 and run.stdout.starts_with(start + "\n")
@@ -645,6 +659,7 @@ test "both of --deepest's answers allow for the cut, at any --draft" with scenar
       2027-01-08T14:36:00+01:00 to 2027-01-08T15:08:00+01:00
     """
   with_anchorage(() => {
+    give_loading()
     expect_answers("--cut 30", 0, answers)
     expect_answers("--cut 30 --draft 1460", 1, answers)
   })
@@ -652,6 +667,7 @@ test "both of --deepest's answers allow for the cut, at any --draft" with scenar
 
 test "a cut can take the lowest tide below chart datum" with scenarios {
   with_anchorage(() => {
+    give_loading()
     run = run_command("{inputs} --draft 1100 --cut 60 --depart 2027-01-08T09:00:00+01:00")
     expect run.exit_code == 0
     expect rows_of(run).has("Outer Bar 09:00:00 09:23:00 -20 11.10 89 171/165 - 0.33/- 0/0")
@@ -661,7 +677,7 @@ test "a cut can take the lowest tide below chart datum" with scenarios {
 
 test "the keel without squat allows for the cut" with scenarios {
   with_anchorage(() => {
-    end_table_with(`14:00:00+01:00", "knots": 1.4`)
+    keep_readings("currents", "Narrows", time => time <= "14:00")
     small = run_command("{inputs} --cut 30")
     expect small.exit_code == 1 and small.stdout.starts_with("NOT CLEARED (data is missing)")
     expect rows_of(small).has("Outer Bar 14:00:00 14:23:00 368 ? ? ? - ? ?")
@@ -741,7 +757,6 @@ test "a mistake in a table or a plan's stretch names it, and keeps its line" wit
     ("plan.json", `"knots": 8`, `"knots": 0`, "stretches.Narrows.knots", 6, "must be more than 0"),
   )
   with_example(() => {
-    give_loading()
     change(path, before, after)
     expect_refusal("passage: {path}: \"{place}, line {line}\": {reason}\n")
 
@@ -755,7 +770,7 @@ test "a wrong value or a stray field anywhere is refused with its whole place" w
   is_on_one_line = each(true, false)
   wrong = each("true", "null", `{"stray": 1}`)
   with_example(() => {
-    tree = json.parse(read_file(path) else panic("the example has that file")).tree()
+    tree = json.parse(text_of(path)).tree()
     for place in places(tree) {
       text = spoiled(tree, place, wrong)
       write_file(path, if is_on_one_line { text } else { json.pretty(text) })
@@ -778,30 +793,18 @@ test "a table's name is given as it reads, and can't forge a line" with scenario
   })
 }
 
-// Leaves just these readings in the example's tide table, which then allows this gap between them.
-fn give_tides(readings: [(Str, Int)], max_gap_minutes: Int) {
-  rows = readings.map(((time, cm)) => {
-    "\{\"time\": \"2027-01-08T{time}:00+01:00\", \"height_cm\": {cm}\}"
-  })
-
-  text = read_file("forecast.json") else panic("the example has that file")
-  rest = text.cut(']').1 else panic("its tide table ends")
-  table = "\"max_gap_minutes\": {max_gap_minutes}, \"readings\": [{rows.join(", ")}]"
-  write_file("forecast.json", "\{\"tides\": \{\"Harbor\": \{{table}{rest}")
-}
-
 test "a table of only high and low waters is refused" with scenarios {
   options = "--draft 1215 --depart 2027-01-08T09:50:00+01:00"
   with_example(() => {
     give_loading()
-    give_tides([("09:00", 40), ("15:00", 438), ("22:00", 46)], 420)
+    change("forecast.json", `"Harbor": {`, `"Harbor": {"max_gap_minutes": 420, `)
+    keep_readings("tides", "Harbor", time => time is "09:00" | "15:00" | "22:00")
     for word in ["Harbor", "max_gap_minutes"] { expect_refusal(word, options) }
   })
 }
 
 test "a tide that moves may allow a gap of 60 minutes, and not of 61" with scenarios {
   with_example(() => {
-    give_loading()
     change("forecast.json", `"Harbor": {`, `"Harbor": {"max_gap_minutes": 60, `)
     expect run_command(inputs).exit_code == 0
 
@@ -812,7 +815,6 @@ test "a tide that moves may allow a gap of 60 minutes, and not of 61" with scena
 
 test "a current may allow a long gap only if it never changes" with scenarios {
   with_example(() => {
-    give_loading()
     change("forecast.json", `"knots": 0}`, `"knots": 0.5}`)
     expect run_command(inputs).exit_code == 0
 
@@ -824,7 +826,6 @@ test "a current may allow a long gap only if it never changes" with scenarios {
 
 test "a gauge's 9999 isn't taken for water" with scenarios {
   with_example(() => {
-    give_loading()
     change("channel.json", `, "bridge_height_cm": 5400`, "")
     change("forecast.json", `"height_cm": 61`, `"height_cm": 9999`)
     expect_refusal("tides.Harbor.readings[2]", "--depart 2027-01-08T09:30:00+01:00")
@@ -834,7 +835,6 @@ test "a gauge's 9999 isn't taken for water" with scenarios {
 test "a tide may be 2000 cm from chart datum, and no further" with scenarios {
   (limit, beyond) = each((2000, 9999), (2000, 2001), (-2000, -2001))
   with_example(() => {
-    give_loading()
     change("forecast.json", `"height_cm": 61`, "\"height_cm\": {limit}")
     run = run_command(inputs)
     expect run.exit_code == 0
@@ -876,7 +876,6 @@ test "only the part of the search that lacks data is named, and a short squat ta
     with scenarios {
   window = "pass:\n" + listing([("13:30", "16:08")])
   with_example(() => {
-    give_loading()
     expect run_command("{inputs} --hours 7").stdout
       .ends_with(window + uncovered("2027-01-08T07:00:00+01:00", "2027-01-08T07:59:00+01:00"))
     expect run_command("{inputs} --hours 6").stdout.ends_with(window)
@@ -901,7 +900,7 @@ test "a search that runs out of tides says so, before --deepest's answers" with 
     """
   with_example(() => {
     give_loading()
-    end_table_with(`14:00:00+01:00", "height_cm": 398`)
+    keep_readings("tides", "Harbor", time => time <= "14:00")
     run = run_command("{inputs} --draft 1150 --deepest --depart 2027-01-08T09:30:00+01:00")
     expect run.exit_code == 0 and run.stdout.ends_with(ending + "\n")
   })
@@ -910,8 +909,7 @@ test "a search that runs out of tides says so, before --deepest's answers" with 
 test "a hole in a current table is named, whether or not a limit is broken" with scenarios {
   hole = uncovered("2027-01-08T13:18:00+01:00", "2027-01-08T15:59:00+01:00")
   with_example(() => {
-    give_loading()
-    change("forecast.json", `{"time": "2027-01-08T15:00:00+01:00", "knots": 0.3},`, "")
+    keep_readings("currents", "Narrows", time => time != "15:00")
     run = run_command("{inputs} --hours 6")
     expect run.exit_code == 1
     expect run.stdout.ends_with("pass:\n" + listing([("16:00", "16:08")]) + hole)
@@ -928,7 +926,6 @@ test "a search that's all beyond the tables says so" with scenarios {
     The tide or current tables don't cover the departures from 2027-01-10T02:00:00+01:00 to 2027-01-11T02:00:00+01:00.
     """
   with_example(() => {
-    give_loading()
     run = run_command("{inputs} --depart 2027-01-10T14:00:00+01:00")
     expect run.exit_code == 1 and run.stdout.ends_with(ending + "\n")
   })
