@@ -2,7 +2,7 @@
 import json
 import server/scenarios { run_command, write_file }
 import ../places { places, spoiled }
-import ./example { change, expect_refusal, give_loading, inputs, text_of, with_example }
+import ./example { change, edit_json, expect_refusal, give_loading, inputs, text_of, with_example }
 
 test "a misspelled limit is refused" with scenarios {
   with_example(() => {
@@ -182,5 +182,19 @@ test "a table's name is given as it reads, and can't forge a line" with scenario
     change("forecast.json", `"Basin"`, "\"{written}\"")
     change("forecast.json", "840", "0")
     expect_refusal("\"currents.{shown}.max_gap_minutes, line 39\": must be 1 to 1000000\n")
+  })
+}
+
+test "a table's name is cut after 100 bytes" with scenarios {
+  hundred = "x".repeat(100)
+  (name, shown) = each((hundred, hundred), (hundred + "x", hundred + "..."))
+  with_example(() => {
+    edit_json("forecast.json", ["currents"], tables => {
+      var table = copy (tables.get("Basin") else panic("the example has that table"))
+      expect table.put("max_gap_minutes", json.parse("0").tree())
+      expect tables.put(name, table)
+    })
+
+    expect_refusal("currents.{shown}.max_gap_minutes")
   })
 }

@@ -1,8 +1,8 @@
 // --cut, which allows for a tide that's lower than its tables say.
 import server/scenarios { CommandResult, run_command }
 import ./example {
-  edit_json, expect_answers, expect_refusal, give_loading, inputs, keep_readings, rows_of,
-  usual_ending, with_example,
+  change, edit_json, expect_answers, expect_refusal, give_loading, inputs, keep_readings, listing,
+  rows_of, usual_ending, with_example,
 }
 
 // A passage that has only the Outer Bar and the Narrows, and so no bridge.
@@ -142,5 +142,23 @@ test "a cut doesn't clear a mast that's too tall, or offer a lighter draft" with
       == "  High Bridge: 178 cm below the bridge at 14:42:07, 22 cm short"
     expect run.stdout.ends_with(usual_ending([("15:48", "16:08")]))
     expect_answers("--draft 1300 --cut 30", 1, answers)
+  })
+}
+
+test "outbound, the window and both of --deepest's answers allow for the cut" with scenarios {
+  options = "--depart 2027-01-08T15:10:00+01:00 --hours 2 --cut 30"
+  answers = """
+    At this departure, drafts from 1330 to 1430 cm would pass.
+      At 1329 cm, High Bridge: 199 cm below the bridge at 15:22:57, 1 cm short
+      At 1431 cm, Narrows: 143 cm under the keel at 15:40:59, 1 cm short
+    The deepest draft with a window of at least 30 min is 1430 cm:
+      2027-01-08T15:08:00+01:00 to 2027-01-08T15:45:00+01:00
+    """
+  with_example(() => {
+    give_loading()
+    change("plan.json", "inbound", "outbound")
+    expect run_command("{inputs} {options}").stdout
+      .ends_with("pass:\n" + listing([("15:02", "16:15")]))
+    expect_answers(options, 0, answers)
   })
 }

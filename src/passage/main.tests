@@ -1,7 +1,7 @@
 // The report, the options and the exit code. The other .tests files here each try one more part of
 // the command.
 import server/scenarios { CommandResult, run_command, start_command }
-import ./example { change, inputs, with_example }
+import ./example { change, inputs, listing, rows_of, with_example }
 
 test "the example is cleared on the afternoon tide" with scenarios {
   expected = """
@@ -63,6 +63,47 @@ test "each kind of limit in the files can refuse the example" with scenarios {
   })
 }
 
+test "a stretch's own margins apply, even if they're smaller than the channel's" with scenarios {
+  margins = `{"under_keel_cm": 60, "under_keel_percent": 10, "overhead_cm": 0}`
+  with_example(() => {
+    change("channel.json", "5400", "5177, \"margins\": {margins}")
+    run = run_command(inputs)
+    expect run.exit_code == 0
+    expect run.stdout.lines()[1]
+      == "Tightest point: High Bridge, 0 cm below the bridge at 14:42:07, 0 cm to spare"
+  })
+}
+
+test "the water speed is a worst case, even if that's beyond the squat table" with scenarios {
+  start = """
+    NOT CLEARED (data is missing): Northern Star, outbound, departing 2027-01-08T14:50:00+01:00
+      Narrows: the speed through the water is beyond the squat table
+    Tightest point
+    """
+  with_example(() => {
+    change("plan.json", "inbound", "outbound")
+    run = run_command("{inputs} --depart 2027-01-08T14:50:00+01:00 --hours 1")
+    expect run.exit_code == 1 and run.stdout.starts_with(start)
+    expect rows_of(run).any(row => row.starts_with("Narrows ") and row.words().get(4) == "11.21")
+    expect run.stdout.ends_with("pass:\n" + listing([("15:02", "15:50")]))
+  })
+}
+
+test "every time is given in the departure's offset" with scenarios {
+  ending = """
+    Of the departures from 2027-01-08T22:30:00+10:00 to 2027-01-09T00:30:00+10:00, these would pass:
+      2027-01-08T22:30:00+10:00 to 2027-01-09T00:30:00+10:00
+    """
+  with_example(() => {
+    run = run_command("{inputs} --depart 2027-01-08T23:30:00+10:00 --hours 1")
+    expect run.exit_code == 0 and run.stdout.ends_with(ending + "\n")
+    expect run.stdout.lines()[0].ends_with("departing 2027-01-08T23:30:00+10:00")
+    expect run.stdout.lines()[1]
+      == "Tightest point: High Bridge, 213 cm below the bridge at 00:06:46+1d, 13 cm to spare"
+    expect rows_of(run).any(row => row.starts_with("Outer Bar 23:30:00 23:53:00 "))
+  })
+}
+
 test "the window's ends are cleared, and the minutes beside them aren't" with scenarios {
   with_example(() => {
     for (time, exit_code) in [("13:29", 1), ("13:30", 0), ("16:08", 0), ("16:09", 1)] {
@@ -71,6 +112,27 @@ test "the window's ends are cleared, and the minutes beside them aren't" with sc
       expect run.stdout.starts_with("CLEARED") == (exit_code == 0)
       expect run.stdout.contains("No departure") == (exit_code == 1)
     }
+  })
+}
+
+test "if an option is repeated, the last one counts" with scenarios {
+  with_example(() => {
+    small = run_command("{inputs} --cut 200 --cut 10")
+    expect small.exit_code == 0
+    expect small.stdout.lines()[0].ends_with("allowing for a tide cut of 10 cm")
+    expect rows_of(small).has("Outer Bar 14:00:00 14:23:00 388 10.03 71 352/202 - 1.40/- 0/0")
+
+    large = run_command("{inputs} --cut 10 --cut 200")
+    expect large.exit_code == 1
+    expect large.stdout.lines()[1] == "  Outer Bar: 162 cm under the keel at 14:00:00, 40 cm short"
+  })
+}
+
+test "help exits with 0 and gives no report, even after the four files" with scenarios {
+  with_example(() => {
+    run = run_command("{inputs} --cut 200 -h")
+    expect run.exit_code == 0 and run.stdout.starts_with("usage: passage")
+    expect run == run_command("-h")
   })
 }
 

@@ -165,6 +165,17 @@ test "only the part of the search that lacks data is named, and a short squat ta
   })
 }
 
+test "a search of one minute can lack data, though a limit is broken too" with scenarios {
+  minute = "2027-01-08T21:05:00+01:00"
+  with_example(() => {
+    run = run_command("{inputs} --depart {minute} --hours 0")
+    expect run.exit_code == 1 and run.stdout.starts_with("NOT CLEARED (a limit is broken)")
+    expect run.stdout.ends_with(
+      "\nNo departure from {minute} to {minute} would pass.\n" + uncovered(minute, minute)
+    )
+  })
+}
+
 test "a hole in a current table is named, whether or not a limit is broken" with scenarios {
   hole = uncovered("2027-01-08T13:18:00+01:00", "2027-01-08T15:59:00+01:00")
   with_example(() => {

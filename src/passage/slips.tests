@@ -35,6 +35,18 @@ test "a current may allow a long gap only if it never changes" with scenarios {
   })
 }
 
+test "a table of two equal high waters is believed as still water" with scenarios {
+  low_water = "{inputs} --depart 2027-01-08T09:00:00+01:00"
+  with_example(() => {
+    expect run_command(low_water).exit_code == 1
+
+    keep_readings("tides", "Harbor", time => time is "08:00" | "22:00")
+    for height in [": 70", ": 46"] { change("forecast.json", height, ": 438") }
+    change("forecast.json", `"Harbor": {`, `"Harbor": {"max_gap_minutes": 840, `)
+    expect run_command(low_water).exit_code == 0
+  })
+}
+
 test "a gauge's 9999 isn't taken for water" with scenarios {
   with_example(() => {
     change("channel.json", `, "bridge_height_cm": 5400`, "")
