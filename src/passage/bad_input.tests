@@ -185,6 +185,16 @@ test "a table's name is given as it reads, and can't forge a line" with scenario
   })
 }
 
+test "the refusal of a null gives a name as the file spells it, and no line" with scenarios {
+  with_example(() => {
+    change("forecast.json", `"Basin"`, `"H\u00f6fn"`)
+    change("forecast.json", "840", "null")
+    expect_refusal(
+      `passage: forecast.json: "currents.H\x5cu00f6fn.max_gap_minutes": is null` + "\n"
+    )
+  })
+}
+
 test "a table's name is cut after 100 bytes" with scenarios {
   hundred = "x".repeat(100)
   (name, shown) = each((hundred, hundred), (hundred + "x", hundred + "..."))

@@ -98,7 +98,8 @@ test "no draft is offered beyond the tide table" with scenarios {
 
 test "--deepest needs a loading, and --window needs --deepest" with scenarios {
   with_example(() => {
-    expect_refusal("loading", "--deepest")
+    expect_refusal("--deepest: the ship has no loading", "--deepest")
+    expect_refusal("--draft: the ship has no loading", "--deepest --draft 1345")
     give_loading()
     for options in ["--window 30", "--deepest --window 1441", "--deepest --window -1"] {
       expect_refusal("--window", options)

@@ -39,75 +39,100 @@ const default_window_minutes = 30
 
 data BadInput { message: Text }
 
+// The departure to judge, and the ends of the search around it.
+data Search { departure: Minute, from: Seconds, to: Seconds }
+
+fn Search.around(departure: Minute, hours: Hours) -> Search {
+  Search {
+    departure,
+    from: max(departure.seconds - hours * 3600, harbor.first_second),
+    to: min(departure.seconds + hours * 3600, harbor.last_second),
+  }
+}
+
+fn run(options: Options) -> (Verdict, Text) {
+  (passage, planned) = read_passage(options)
+  search = Search.around(options.depart else planned, options.hours)
+  at_draft = options.draft.map(draft => passage.at_draft(draft)) catch e {
+    fail BadInput { message: "--draft: {e}" }
+  }
+
+  // --deepest tries the whole loading, which a passage at one draft no longer has. It's printed
+  // last but asked first, so that a ship with no loading is refused before a long search.
+  answers = if options.deepest { draft_answers(passage, search, options.window) } else { "" }
+  (verdict, text) = report(at_draft else passage, search)
+  (verdict, text + answers)
+}
+
+// Returns the passage that the four files describe, with any cut, and its planned departure.
+fn read_passage(options: Options) -> (Passage, Minute) {
+  channel = read(options.channel, harbor.read_channel)
+  forecast = read(options.forecast, harbor.read_forecast)
+  ship = read(options.ship, harbor.read_ship)
+  plan = read(options.plan, harbor.read_plan)
+  var passage = Passage.new(channel, forecast, ship, plan) catch e {
+    fail BadInput { message: "{e}" }
+  }
+
+  if options.cut is some(cut_cm) { passage = passage.with_cut(cut_cm) }
+  (passage, plan.departure)
+}
+
 fn read<T: Owned>(file: cli.File, reader: fn([u8]) -> T fails json.Error) -> T {
   bytes = io.read(file.path()) catch e { fail BadInput { message: "{e}" } }
   reader(bytes) catch e { fail BadInput { message: "{file.path()}: {problem(e)}" } }
 }
 
-// An error's usual text is meant for a log, so it has * for the name of a table or of a plan's
-// stretch, and may give a line to make up for that. This gives the name, and keeps the line.
-fn problem(e: json.Error) -> Text {
-  if e.reason.unquoted() == "is null" { return e.public_message() }
-  if not e.logged_path().contains("*") { return "{e}" }
+// The json library words the message, and this program only chooses how it gives the place.
+fn problem(e: json.Error) -> Text { json.Error { ..e, path: place(e) }.public_message() }
 
-  // The path spells a name as the file does, escapes and all. A long name may be cut inside one.
-  path = json.unquote("\"{e.path}\"") else e.path
-  line = e.logged_path().cut_text(", line ").1.map(number => ", line {number}") else ""
-  json.Error { ..e, path: path + line }.public_message()
+// An error has its place in two forms. `path` is as the file spells it, escapes and all. The one
+// for a log has * for the name of a table or of a plan's stretch, and may add a line to make up for
+// that. A person wants both the name and the line.
+fn place(e: json.Error) -> Text {
+  // A null's message gave the name before the others did, and gave no line. It's only special so
+  // that it stays as users know it. The error has no cause of its own for a null.
+  if e.reason.unquoted() == "is null" { return e.path }
+
+  logged = e.logged_path()
+  if not logged.contains("*") { return logged }
+
+  // A long name may have been cut inside an escape, and then it stays as it's spelled.
+  name = json.unquote("\"{e.path}\"") else e.path
+
+  // No field holds this line. For a table that breaks a rule, it's where the table ends, and
+  // `offset` is where it starts.
+  line = logged.cut_text(", line ").1 else return name
+  "{name}, line {line}"
 }
 
-fn run(options: Options) -> (Verdict, Text) {
-  channel = read(options.channel, harbor.read_channel)
-  forecast = read(options.forecast, harbor.read_forecast)
-  ship = read(options.ship, harbor.read_ship)
-  plan = read(options.plan, harbor.read_plan)
-  var given = Passage.new(channel, forecast, ship, plan) catch e {
-    fail BadInput { message: "{e}" }
-  }
-
-  if options.cut is some(cut_cm) { given = given.with_cut(cut_cm) }
-  chosen = options.draft.map(draft => given.at_draft(draft)) catch e {
-    fail BadInput { message: "--draft: {e}" }
-  }
-
-  passage: read Passage = chosen else given
-
-  departure = options.depart else plan.departure
-  from = max(departure.seconds - options.hours * 3600, harbor.first_second)
-  to = min(departure.seconds + options.hours * 3600, harbor.last_second)
-  answers = if options.deepest {
-    minutes = options.window else default_window_minutes
-    draft_answers(given, departure, from, to, minutes) catch e {
-      fail BadInput { message: "--deepest: {e}" }
-    }
-  } else {
-    ""
-  }
-
-  judged = harbor.judge(passage, departure.seconds)
+// The judgment, and then the departures that would pass and those that lack data.
+fn report(passage: Passage, search: Search) -> (Verdict, Text) {
+  Search { departure, from, to } = search
+  judgment = harbor.judge(passage, departure.seconds)
   open = harbor.departure_windows(passage, from, to)
   uncovered = harbor.uncovered_departures(passage, from, to)
 
-  text = harbor.judgment_text(passage, departure, judged)
+  text = harbor.judgment_text(passage, departure, judgment)
     + "\n"
     + harbor.windows_text(open, from, to, departure)
     + harbor.uncovered_text(uncovered, departure)
-    + answers
-  (judged.verdict, text)
+  (judgment.verdict, text)
 }
 
-fn draft_answers(
-  passage: Passage,
-  departure: Minute,
-  from: Seconds,
-  to: Seconds,
-  minutes: WindowMinutes,
-) -> Text {
-  passing = harbor.passing_drafts(passage, departure.seconds)
-  deepest = harbor.deepest_draft(passage, from, to, minutes)
-  "\n"
-    + harbor.drafts_text(passage, departure, passing)
-    + harbor.deepest_text(passage, departure, minutes, deepest)
+// What --deepest adds to the report.
+fn draft_answers(passage: Passage, search: Search, window: WindowMinutes?) -> Text {
+  Search { departure, from, to } = search
+  minutes = window else default_window_minutes
+  {
+    passing = harbor.passing_drafts(passage, departure.seconds)
+    deepest = harbor.deepest_draft(passage, from, to, minutes)
+    "\n"
+      + harbor.drafts_text(passage, departure, passing)
+      + harbor.deepest_text(passage, departure, minutes, deepest)
+  } catch e {
+    fail BadInput { message: "--deepest: {e}" }
+  }
 }
 
 fn main() -> u8 {
