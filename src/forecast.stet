@@ -8,69 +8,68 @@ import ./units { Flow, TideHeight }
 pub data Forecast { tides: Map<Text, TideTable>, currents: Map<Text, CurrentTable> }
 
 pub Forecast is Json
-TideTable is Json
-CurrentTable is Json
+
+pub type TideTable = Readings<TideReading>
+pub type CurrentTable = Readings<CurrentReading>
+
+pub data TideReading { time: Instant, height_cm: TideHeight }
+pub data CurrentReading { time: Instant, knots: Flow }
+
+// A reading's `point` has its time in seconds, and its value in centimeters or hundredths of a
+// knot.
+trait Reading { point(self) -> Point uses nothing }
+
+pub TideReading is Reading {
+  fn point(self) -> Point { Point { x: @time.seconds, y: @height_cm } }
+}
+
+pub CurrentReading is Reading {
+  fn point(self) -> Point { Point { x: @time.seconds, y: @knots.units } }
+}
 
 // Readings that are further apart than this leave a hole in a table, which isn't guessed at.
 pub type GapMinutes = Int where 1 <= it <= 1_000_000
 
 // A straight line over any longer time is far from a real tide or current, as it is in a table of
-// only high and low waters.
+// only high and low waters. A rule's message can't name a constant, so the one below spells this
+// out, and a test keeps the two the same.
 const max_gap_in_changing_water = 60
 
-pub data TideTable { readings: List<TideReading>, max_gap_minutes: GapMinutes = 60 }
+// A table of either kind.
+pub data Readings<R: Reading> { readings: List<R>, max_gap_minutes: GapMinutes = 60 }
   where readings.size >= 2, "needs at least two readings",
-    every i in 1..readings.size { readings[i - 1].time.seconds < readings[i].time.seconds },
+    every i in 1..readings.size { readings[i - 1].point().x < readings[i].point().x },
     "needs each reading to be later than the one before",
     max_gap_minutes <= max_gap_in_changing_water
-      or every reading in readings { reading.height_cm == readings[0].height_cm },
+      or every reading in readings { reading.point().y == readings[0].point().y },
     "needs max_gap_minutes to be 60 or less, unless all its readings have the same value"
 
-pub data TideReading { time: Instant, height_cm: TideHeight }
+Readings<R: Reading + Json> is Json
 
-pub data CurrentTable { readings: List<CurrentReading>, max_gap_minutes: GapMinutes = 60 }
-  where readings.size >= 2, "needs at least two readings",
-    every i in 1..readings.size { readings[i - 1].time.seconds < readings[i].time.seconds },
-    "needs each reading to be later than the one before",
-    max_gap_minutes <= max_gap_in_changing_water
-      or every reading in readings { reading.knots == readings[0].knots },
-    "needs max_gap_minutes to be 60 or less, unless all its readings have the same value"
+internal fn Readings.curve(self) -> Curve {
+  Curve.new(@readings.map(reading => reading.point()), max_gap: @max_gap_minutes * 60)
+}
 
-pub data CurrentReading { time: Instant, knots: Flow }
-
-// Whether `curve` has this table's readings and no others, and allows the same gaps.
-internal spec fn TideTable.matches(self, curve: Curve) -> Bool {
-  curve.max_gap == @max_gap_minutes * 60
-    and curve.points.size == @readings.size
-    and every i, reading in @readings {
+// Whether `curve` has the table's readings and no others, and allows the same gaps. These two read
+// the fields themselves, so that a slip in `point` can't get past the proofs.
+internal spec fn tide_matches(table: TideTable, curve: Curve) -> Bool {
+  curve.max_gap == table.max_gap_minutes * 60
+    and curve.points.size == table.readings.size
+    and every i, reading in table.readings {
       curve.points[i].x == reading.time.seconds and curve.points[i].y == reading.height_cm
     }
 }
 
-internal spec fn CurrentTable.matches(self, curve: Curve) -> Bool {
-  curve.max_gap == @max_gap_minutes * 60
-    and curve.points.size == @readings.size
-    and every i, reading in @readings {
+internal spec fn current_matches(table: CurrentTable, curve: Curve) -> Bool {
+  curve.max_gap == table.max_gap_minutes * 60
+    and curve.points.size == table.readings.size
+    and every i, reading in table.readings {
       curve.points[i].x == reading.time.seconds and curve.points[i].y == reading.knots.units
     }
 }
 
-// Centimeters over seconds.
-internal fn TideTable.curve(self) -> Curve {
-  claim @matches(result)
-
-  Curve.new(
-    @readings.map(reading => Point { x: reading.time.seconds, y: reading.height_cm }),
-    max_gap: @max_gap_minutes * 60,
-  )
-}
-
-// Hundredths of a knot over seconds.
-internal fn CurrentTable.curve(self) -> Curve {
-  claim @matches(result)
-
-  Curve.new(
-    @readings.map(reading => Point { x: reading.time.seconds, y: reading.knots.units }),
-    max_gap: @max_gap_minutes * 60,
-  )
+// Each kind of table becomes just the curve that it describes.
+pub proof fn curves_match_their_tables(tide: TideTable, current: CurrentTable) {
+  claim tide_matches(tide, tide.curve())
+  claim current_matches(current, current.curve())
 }

@@ -31,6 +31,13 @@ test "a table with one reading is refused" {
   expect refusal<CurrentTable>(table_of(["00:00:00Z"], `"knots": 0`)).contains("two readings")
 }
 
+test "the refusal of a long gap gives the limit" {
+  limit = max_gap_in_changing_water
+  readings = [reading("00:00:00Z", `"knots": 0`), reading("01:00:00Z", `"knots": 1`)].join(", ")
+  expect refusal<CurrentTable>("\{\"max_gap_minutes\": {limit + 1}, \"readings\": [{readings}]}")
+    .contains("needs max_gap_minutes to be {limit} or less")
+}
+
 test "extra precision is refused, since rounding it could favor the ship" {
   times = ["00:00:00Z", "01:00:00Z"]
   expect refusal<TideTable>(table_of(times, `"height_cm": 12.6`)).contains("height_cm")

@@ -7,7 +7,7 @@ import ./channel { Stretch }
 import ./curve { Curve, Point }
 import ./exact { Fraction, read_off }
 import ./figures
-import ./forecast { CurrentTable, TideTable }
+import ./forecast { CurrentTable, TideTable, current_matches, tide_matches }
 import ./inputs { Inputs }
 import ./instant { Seconds }
 import ./judgment { judge }

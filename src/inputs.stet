@@ -1,7 +1,7 @@
 // What it means for a passage to be the one that the four inputs describe. This is the
 // specification that the proofs hold `Passage.new` to, and it calls none of that code.
 import ./channel { Channel, Stretch }
-import ./forecast { Forecast }
+import ./forecast { Forecast, current_matches, tide_matches }
 import ./motion
 import ./passage { Leg, Passage }
 import ./plan { Plan }
@@ -54,7 +54,8 @@ pub spec fn Inputs.supply(self, leg: Leg) -> Bool {
 
   leg.margins == (stretch.margins else @channel.margins)
     and (@plan.stretches.get(stretch.name) is some(step) and leg.tugs == step.tugs)
-    and (@forecast.tides.get(stretch.tide) is some(tide) and tide.matches(leg.tide))
-    and (@forecast.currents.get(stretch.current) is some(current) and current.matches(leg.current))
+    and (@forecast.tides.get(stretch.tide) is some(tide) and tide_matches(tide, leg.tide))
+    and (@forecast.currents.get(stretch.current) is some(current)
+      and current_matches(current, leg.current))
     and (@ship.squat.get(stretch.squat) is some(squat) and squat_matches(squat, leg.squat))
 }

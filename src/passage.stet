@@ -2,7 +2,7 @@
 // departure time.
 import ./channel { Channel, Margins, Stretch }
 import ./curve { Curve }
-import ./forecast { Forecast }
+import ./forecast { Forecast, current_matches, tide_matches }
 import ./inputs { Inputs }
 import ./loading { can_float_at, is_same_passage, is_same_ship }
 import ./plan { Direction, Plan }
@@ -96,11 +96,11 @@ pub fn Passage.new(channel: Channel, forecast: Forecast, ship: Ship, plan: Plan)
   squats = shared_curves(ship.squat, squat_curve)
 
   prove every name, curve in tides {
-    forecast.tides.get(name) is some(table) and table.matches(curve)
+    forecast.tides.get(name) is some(table) and tide_matches(table, curve)
   }
 
   prove every name, curve in currents {
-    forecast.currents.get(name) is some(table) and table.matches(curve)
+    forecast.currents.get(name) is some(table) and current_matches(table, curve)
   }
 
   var legs = List<Leg>()

@@ -97,6 +97,20 @@ test "a caller is refused each dangerous slip, and can tell where it is" {
     fails json.Error { path: "stretches[0].margins.under_keel_percent", .. }
 }
 
+test "a caller can build, edit and write out tables of its own" {
+  given = harbor.read_forecast(tables)
+  times = [0, 3600].map(seconds => harbor.Instant { seconds })
+  var forecast = copy given
+  forecast.tides["Spare"] = harbor.TideTable {
+    readings: times.map(time => harbor.TideReading { time, height_cm: 5 }),
+  }
+
+  var still = harbor.CurrentTable { readings: times.map(time => harbor.CurrentReading { time, knots: 0 }) }
+  still.max_gap_minutes = 90
+  forecast.currents["Spare"] = still
+  expect forecast != given and harbor.read_forecast(json.encode(forecast)) == forecast
+}
+
 test "a null isn't taken for a limit that was left out" {
   (field, value) = each(
     ("bridge_height_cm", "5400"),

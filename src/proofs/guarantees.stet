@@ -39,12 +39,12 @@ proof fn least_difference(a: Fraction, b: Fraction, least_a: Int, most_b: Int) {
 }
 
 proof fn reads_the_tide(table: TideTable, curve: Curve, now: Fraction) {
-  require table.matches(curve)
+  require tide_matches(table, curve)
   claim tide_at(table, now) == read_off(curve.points, curve.max_gap, now)
 }
 
 proof fn reads_the_current(table: CurrentTable, curve: Curve, now: Fraction) {
-  require table.matches(curve)
+  require current_matches(table, curve)
   claim current_at(table, now) == read_off(curve.points, curve.max_gap, now)
 }
 
