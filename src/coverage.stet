@@ -1,5 +1,5 @@
 // Finds the departures that the tide or current tables don't cover.
-import ./curve { Span }
+import ./holes { next_covered }
 import ./instant { Seconds }
 import ./judgment { judge }
 import ./passage { Passage }
@@ -8,8 +8,8 @@ import ./units { Cut }
 import ./windows { Window, add_minutes, departure_windows, offers }
 
 // Finds the whole minutes from `from` to `to`, both included, at which some stretch's tide or
-// current table doesn't cover the ship's time there. It steps from one end of a table's part to the
-// next, so its time doesn't go with the span of the search.
+// current table doesn't cover the ship's time there. It steps from one end of a table's span to the
+// next, so its time doesn't go with the length of the search.
 pub fn uncovered_departures(passage: Passage, from: Seconds, to: Seconds) -> List<Window> {
   claim every departure: Seconds {
     if departure % 60 == 0 {
@@ -34,9 +34,9 @@ pub fn uncovered_departures(passage: Passage, from: Seconds, to: Seconds) -> Lis
     }
 
     next = next_covered(passage, minute)
-    is_covered = next is some(span) and span.first == minute
+    is_covered = next is some(covered) and covered.first == minute
     until = match next {
-      some(span) => min(if is_covered { span.last } else { span.first - 1 }, to)
+      some(covered) => min(if is_covered { covered.last } else { covered.first - 1 }, to)
       none => to
     }
 
@@ -85,34 +85,4 @@ pub proof fn drafts_and_cuts_play_no_part(
 
   claim safety.is_covered(passage.with_cut(cut_cm), departure)
     == safety.is_covered(passage, departure)
-}
-
-// Returns departures that are all covered, with no covered one between `from` and the first of
-// them. The span may be empty if it starts after `from`, so ask again from there. It's none if the
-// tables have ended.
-fn next_covered(passage: Passage, from: Seconds) -> Span? {
-  claim if result is some(span) { from <= span.first and from <= span.last }
-  claim every departure: Int {
-    if from <= departure and safety.is_covered(passage, departure) {
-      result is some(span) and span.first <= departure
-    }
-  }
-
-  claim every departure: Int {
-    if result is some(span) and span.first <= departure <= span.last {
-      safety.is_covered(passage, departure)
-    }
-  }
-
-  // As the departure moves later, a hole in a table meets the last leg first. So in this order, one
-  // pass takes the whole passage beyond it.
-  var first: Int = from, last = Int.max_value()
-  for leg in reverse passage.legs {
-    tide = try leg.tide.span_reaching(first + leg.occupancy.leaves)
-    current = try leg.current.span_reaching(first + leg.occupancy.leaves)
-    first = max(first, max(tide.first, current.first) - leg.occupancy.enters)
-    last = min(last, min(tide.last, current.last) - leg.occupancy.leaves)
-  }
-
-  Span { first, last }
 }

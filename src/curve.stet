@@ -15,7 +15,7 @@ pub type Curve {
 } where points.size >= 2, every i in 1..points.size { points[i - 1].x < points[i].x }
   claim are_spans(@spans, @points, @max_gap)
 
-// Every position from `first` to `last`, both included.
+// An unbroken part of a table, from `first` to `last`, both included. Its holes lie between these.
 pub data Span { first: Int, last: Int }
 
 pub fn Curve.new(take points: List<Point>, max_gap: Int) -> Curve {
@@ -88,21 +88,7 @@ spec fn line_stays_below(a: Point, b: Point, from: Int, to: Int, level: Int) -> 
   every x in max(from, a.x)..min(to, b.x) + 1 { scaled_height(a, b, x) <= level * (b.x - a.x) }
 }
 
-// The first position from `x` on that isn't before the table or in one of its gaps. Returns none
-// if `x` is past its end.
-pub fn Curve.first_known(self, x: Int) -> Int? {
-  claim if result is some(known) { known >= x }
-  claim every from: Int, to: Int {
-    if x <= from <= to and @covers(from, to) { result is some(known) and known <= from }
-  }
-
-  i = @points.partition_point(point => point.x < x)
-  next = try @points.get(i)
-  if i > 0 and next.x - @points[i - 1].x <= @max_gap { x } else { next.x }
-}
-
-// The first unbroken part of the table that doesn't end before `x`. Returns none if `x` is past its
-// end.
+// The first span that doesn't end before `x`. Returns none if `x` is past the table's end.
 pub fn Curve.span_reaching(self, x: Int) -> Span? {
   claim if result is some(span) { x <= span.last }
 

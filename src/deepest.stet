@@ -6,12 +6,13 @@
 part proofs/deepest
 
 import ./drafts { passing_drafts }
+import ./holes { next_to_try }
 import ./instant { Seconds, last_second }
 import ./loading { are_long_windows, are_passing, can_float_at, is_same_passage, stays_open }
 import ./passage { Passage }
 import ./safety
 import ./ship { Draft, DraftError, Drafts }
-import ./windows { Window, add_minutes, next_to_try, offers }
+import ./windows { Window, add_minutes, offers }
 
 // A window's length is its last minute less its first.
 pub type WindowMinutes = Int where 0 <= it <= 1440

@@ -1,4 +1,5 @@
 // Finds the departure times that would pass.
+import ./holes { next_to_try }
 import ./instant { Seconds }
 import ./limits { is_clear }
 import ./passage { Passage }
@@ -41,23 +42,6 @@ pub fn departure_windows(passage: Passage, from: Seconds, to: Seconds) -> List<W
   }
 
   windows
-}
-
-// The next whole minute from `from` on that might pass. It skips those at which the first leg has
-// no tide, so a search's time goes with the data, and not with its span or with the table's holes.
-pub fn next_to_try(passage: Passage, from: Int) -> Int? {
-  claim if result is some(minute) { minute >= from and minute % 60 == 0 }
-  claim every departure: Seconds {
-    if departure >= from
-        and departure % 60 == 0
-        and safety.reaches(:tide, passage, passage.legs[0], departure) {
-      result is some(minute) and minute <= departure
-    }
-  }
-
-  leg = passage.legs[0]
-  entry = try leg.tide.first_known(from + leg.occupancy.enters)
-  (entry - leg.occupancy.enters).ceil_div(60) * 60
 }
 
 // Unlike `judge`, this stops at the first leg that fails.
