@@ -15,7 +15,7 @@ pub data Stretch {
   name: Text,
   length_m: Meters,
   depth_cm: Level,                        // the least depth below chart datum
-  bridge_height_cm: Centimeters? = none,  // the underside of the lowest span, above chart datum
+  bridge_height_cm: Centimeters? = none,  // its lowest underside, above chart datum
   tide: Text,                             // the name of a tide table
   current: Text,                          // the name of a current table
   squat: Text,                            // the name of one of the ship's squat tables

@@ -1,4 +1,5 @@
-// Finds the departures that the tide or current tables don't cover.
+// Finds the departures that the tide or current tables don't cover, as runs. A run is an unbroken
+// range of whole minutes.
 import ./holes { next_covered }
 import ./instant { Seconds }
 import ./judgment { judge }

@@ -104,7 +104,7 @@ pub fn Curve.span_reaching(self, x: Int) -> Span? {
   @spans.get(@spans.partition_point(span => span.last < x))
 }
 
-// Whether `spans` are the unbroken parts of a table. They run from its first point to its last, and
+// Whether `spans` are the unbroken parts of a table. They go from its first point to its last, and
 // have just its gaps between them.
 spec fn are_spans(spans: [Span], points: [Point], max_gap: Int) -> Bool {
   opaque
@@ -255,10 +255,10 @@ fn line_extremes(a: Point, b: Point, from: Int, to: Int) -> Extremes {
   low_x = if b.y < a.y { end } else { start }
   high_x = if b.y > a.y { end } else { start }
   rise = b.y - a.y
-  run = b.x - a.x
+  width = b.x - a.x
 
   Extremes {
-    lowest: Point { x: low_x, y: a.y + (rise * (low_x - a.x)).floor_div(run) },
-    highest: Point { x: high_x, y: a.y + (rise * (high_x - a.x)).ceil_div(run) },
+    lowest: Point { x: low_x, y: a.y + (rise * (low_x - a.x)).floor_div(width) },
+    highest: Point { x: high_x, y: a.y + (rise * (high_x - a.x)).ceil_div(width) },
   }
 }

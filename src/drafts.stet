@@ -147,8 +147,8 @@ data Squat {
   slower_cm: Centimeters,  // the rows on either side of the speed
   faster_cm: Centimeters,
   along: Int,  // how far the speed is above the slower row's
-  span: Int,   // and how far the faster row's is
-} where 0 <= along <= span, 0 < span <= 1_000_000
+  width: Int,  // and how far the faster row's is
+} where 0 <= along <= width, 0 < width <= 1_000_000
 
 fn Squat.of(curve: Curve, speed: Int, given_cm: Draft) -> Squat {
   proved require speed >= 0 and curve.covers(0, speed)
@@ -171,13 +171,13 @@ fn Squat.of(curve: Curve, speed: Int, given_cm: Draft) -> Squat {
     slower_cm: slower.y,
     faster_cm: faster.y,
     along: speed - slower.x,
-    span: faster.x - slower.x,
+    width: faster.x - slower.x,
   }
 }
 
 fn Squat.at(self, draft_cm: Draft) -> Int {
   slower_cm = squat_at_draft(@slower_cm, @given_cm, draft_cm)
   rise_cm = squat_at_draft(@faster_cm, @given_cm, draft_cm) - slower_cm
-  at_speed_cm = slower_cm + (rise_cm * @along).ceil_div(@span)
+  at_speed_cm = slower_cm + (rise_cm * @along).ceil_div(@width)
   max(squat_at_draft(@most_cm, @given_cm, draft_cm), at_speed_cm)
 }

@@ -35,11 +35,11 @@ pub spec fn read_off(points: [Point], max_gap: Int, x: Fraction) -> Fraction? {
 
   a = points[points.size - 2]
   b = points[points.size - 1]
-  if spans(a, b, max_gap, x) { return on_line(a, b, x) }
+  if is_known_between(a, b, max_gap, x) { return on_line(a, b, x) }
   read_off(points[..points.size - 1], max_gap, x)
 }
 
-spec fn spans(a: Point, b: Point, max_gap: Int, x: Fraction) -> Bool {
+spec fn is_known_between(a: Point, b: Point, max_gap: Int, x: Fraction) -> Bool {
   a.x < b.x
     and x.is_within(a.x, b.x)
     and (b.x - a.x <= max_gap or x.is_at_most(a.x) or x.is_at_least(b.x))
@@ -48,8 +48,8 @@ spec fn spans(a: Point, b: Point, max_gap: Int, x: Fraction) -> Bool {
 spec fn on_line(a: Point, b: Point, x: Fraction) -> Fraction {
   require a.x < b.x
 
-  run = (b.x - a.x) * x.denominator
-  Fraction { numerator: a.y * run + (b.y - a.y) * x.plus(-a.x).numerator, denominator: run }
+  width = (b.x - a.x) * x.denominator
+  Fraction { numerator: a.y * width + (b.y - a.y) * x.plus(-a.x).numerator, denominator: width }
 }
 
 // Whether `y` keeps every bound that the curve keeps from `from` to `to`.
@@ -67,10 +67,10 @@ pub proof fn holds_between(curve: Curve, from: Int, to: Int, x: Fraction) {
   require curve.covers(from, to), x.is_within(from, to)
   claim read_off(curve.points, curve.max_gap, x) is some(y) and bounds(curve, from, to, y)
 
-  is_spanned(curve, from, to, x, curve.points.size)
+  is_on_a_line(curve, from, to, x, curve.points.size)
   reads_a_line(curve.points, curve.max_gap, x)
   prove every i in 1..curve.points.size {
-    if spans(curve.points[i - 1], curve.points[i], curve.max_gap, x) {
+    if is_known_between(curve.points[i - 1], curve.points[i], curve.max_gap, x) {
       bounds(curve, from, to, on_line(curve.points[i - 1], curve.points[i], x))
     }
   } by {

@@ -17,7 +17,7 @@ import ./motion
 import ./passage { Leg, Passage }
 import ./safety
 import ./ship { Ship, SquatTable, squat_matches }
-import ./timetable { Run }
+import ./timetable { Segment }
 import ./units { Cut }
 
 // One instant of a passage, in seconds since 1970, with a stretch of the route and a speed over the
@@ -169,18 +169,18 @@ pub proof fn a_ship_cleared_with_a_cut_at_another_draft_is_safe(
 
 // The claims above aren't empty: they apply wherever the bow is, until the stern has left.
 pub proof fn every_position_arises(inputs: Inputs, departure: Seconds, leg: Int, bow: Int) {
-  spec runs = inputs.runs()
-  spec bow_in = motion.start_of(runs, leg)
-  spec stern_out = motion.start_of(runs, leg + 1) + inputs.ship.length_m.units
-  spec now = time_to(runs, bow).plus(departure)
+  spec segments = inputs.segments()
+  spec bow_in = motion.start_of(segments, leg)
+  spec stern_out = motion.start_of(segments, leg + 1) + inputs.ship.length_m.units
+  spec now = time_to(segments, bow).plus(departure)
 
   require 0 <= leg < inputs.channel.stretches.size, bow_in <= bow < stern_out
 
-  claim arises(Situation { now, leg, speed: motion.speed_at(runs, bow) }, inputs, departure)
+  claim arises(Situation { now, leg, speed: motion.speed_at(segments, bow) }, inputs, departure)
 
   // The bow gets here after it enters the stretch, and before the stern leaves.
-  time_moves_on(runs, bow_in, bow)
-  time_moves_on(runs, bow, stern_out)
+  time_moves_on(segments, bow_in, bow)
+  time_moves_on(segments, bow, stern_out)
 }
 
 // Those claims take the inputs to be true. Whatever a table allows, no ship is judged on a straight
@@ -222,21 +222,24 @@ pub proof fn no_percentage_is_a_fraction(inputs: Inputs) {
 // Whether part of the hull is in the stretch at that instant, and the speed is one that the ship
 // makes at some time while it's there.
 pub spec fn arises(situation: Situation, inputs: Inputs, departure: Int) -> Bool {
-  runs = inputs.runs()
-  if not (0 <= situation.leg < runs.size) { return false }
+  segments = inputs.segments()
+  if not (0 <= situation.leg < segments.size) { return false }
 
-  bow_in = motion.start_of(runs, situation.leg)
-  stern_out = motion.start_of(runs, situation.leg + 1) + inputs.ship.length_m.units
+  bow_in = motion.start_of(segments, situation.leg)
+  stern_out = motion.start_of(segments, situation.leg + 1) + inputs.ship.length_m.units
   elapsed = situation.now.plus(-departure)
-  elapsed.minus(time_to(runs, bow_in)).is_at_least(0)
-    and elapsed.minus(time_to(runs, stern_out)).is_at_most(0)
-    and any bow in bow_in..stern_out { motion.speed_at(runs, bow) == situation.speed }
+  elapsed.minus(time_to(segments, bow_in)).is_at_least(0)
+    and elapsed.minus(time_to(segments, stern_out)).is_at_most(0)
+    and any bow in bow_in..stern_out { motion.speed_at(segments, bow) == situation.speed }
 }
 
-spec fn time_to(runs: [Run], bow: Int) -> Fraction {
-  require runs.size > 0
+spec fn time_to(segments: [Segment], bow: Int) -> Fraction {
+  require segments.size > 0
 
-  Fraction { numerator: motion.ticks_to(runs, bow), denominator: motion.ticks_per_second(runs) }
+  Fraction {
+    numerator: motion.ticks_to(segments, bow),
+    denominator: motion.ticks_per_second(segments),
+  }
 }
 
 // The clearances are in centimeters, and the current is in hundredths of a knot.

@@ -6,7 +6,7 @@ import ./motion
 import ./passage { Leg, Passage }
 import ./plan { Plan }
 import ./ship { Ship, squat_matches }
-import ./timetable { Run }
+import ./timetable { Segment }
 
 pub spec data Inputs { channel: Channel, forecast: Forecast, ship: Ship, plan: Plan }
 
@@ -29,9 +29,9 @@ pub spec fn Inputs.route(self) -> [Stretch] {
 }
 
 // Each stretch's length and planned speed, in that order.
-pub spec fn Inputs.runs(self) -> [Run] {
+pub spec fn Inputs.segments(self) -> [Segment] {
   // The speed of 1 is never used, since an unplanned stretch is refused.
-  @route().map(stretch => Run {
+  @route().map(stretch => Segment {
     length: stretch.length_m,
     speed: if @plan.stretches.get(stretch.name) is some(step) { step.knots } else { 1 },
   })
@@ -44,7 +44,7 @@ pub spec fn Inputs.describe(self, passage: Passage) -> Bool {
     and every i, leg in passage.legs {
       leg.stretch == @route()[i]
         and @supply(leg)
-        and motion.is_occupancy(leg.occupancy, @runs(), i, @ship.length_m.units)
+        and motion.is_occupancy(leg.occupancy, @segments(), i, @ship.length_m.units)
     }
 }
 

@@ -167,7 +167,7 @@ pub fn is_clear(passage: Passage, leg: Leg, departure: Seconds) -> Bool {
   finding_from(passage, leg, tide, current).is_clear()
 }
 
-// This and the next two are inline because a search runs them for every leg and minute.
+// This and the next two are inline because a search calls them for every leg and minute.
 inline fn finding_from(
   passage: Passage,
   leg: Leg,

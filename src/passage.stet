@@ -7,7 +7,7 @@ import ./inputs { Inputs }
 import ./loading { can_float_at, is_same_passage, is_same_ship }
 import ./plan { Direction, Plan }
 import ./ship { DraftError, Ship, squat_curve, squat_matches }
-import ./timetable { Occupancy, Run }
+import ./timetable { Occupancy, Segment }
 import ./units { Cut, Tugs }
 
 // The legs are in the order that they're sailed. They're worked out from the ship and the
@@ -86,10 +86,11 @@ pub fn Passage.new(channel: Channel, forecast: Forecast, ship: Ship, plan: Plan)
     plan.stretches.get(stretch.name) else fail Mismatch.unplanned_stretch(stretch.name)
   })
 
-  runs = List.filled_by(route.size, i => Run { length: route[i].length_m, speed: steps[i].knots })
+  segments =
+    List.filled_by(route.size, i => Segment { length: route[i].length_m, speed: steps[i].knots })
   prove every i in 0..route.size { plan.stretches.get(route[i].name) == steps[i] }
-  prove runs == inputs.runs()
-  occupancies = timetable.occupancies(runs, ship.length_m)
+  prove segments == inputs.segments()
+  occupancies = timetable.occupancies(segments, ship.length_m)
 
   tides = shared_curves(forecast.tides, table => table.curve())
   currents = shared_curves(forecast.currents, table => table.curve())

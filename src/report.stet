@@ -151,7 +151,7 @@ fn clock(seconds: Int, departure: Instant) -> Text {
 
 // `from` and `to` are the ends of the search, which may have cut a window short.
 pub fn windows_text(windows: [Window], from: Seconds, to: Seconds, departure: Instant) -> Text {
-  search = span(from, to, departure)
+  search = times_text(from, to, departure)
   if windows.is_empty() { return "No departure from {search} would pass.\n" }
 
   "Of the departures from {search}, these would pass:\n{window_lines(windows, departure)}"
@@ -161,7 +161,7 @@ pub fn windows_text(windows: [Window], from: Seconds, to: Seconds, departure: In
 pub fn uncovered_text(runs: [Window], departure: Instant) -> Text {
   runs
     .map(run => {
-      "The tide or current tables don't cover the departures from {span(run.first, run.last, departure)}.\n"
+      "The tide or current tables don't cover the departures from {times_text(run.first, run.last, departure)}.\n"
     })
     .join("")
 }
@@ -198,9 +198,9 @@ pub fn deepest_text(
 }
 
 fn window_lines(windows: [Window], departure: Instant) -> Text {
-  windows.map(window => "  {span(window.first, window.last, departure)}\n").join("")
+  windows.map(window => "  {times_text(window.first, window.last, departure)}\n").join("")
 }
 
-fn span(first: Seconds, last: Seconds, departure: Instant) -> Text {
+fn times_text(first: Seconds, last: Seconds, departure: Instant) -> Text {
   "{Instant { ..departure, seconds: first }} to {Instant { ..departure, seconds: last }}"
 }

@@ -175,8 +175,8 @@ proof fn squat_is_exact(
     squat.given_cm,
     draft,
   )
-  rounds_up(slower_cm, faster_cm, squat.along, squat.span, cm)
-  line_rises(slower_cm, faster_cm, 1_000_000, 1_000_000, squat.along, squat.span)
+  rounds_up(slower_cm, faster_cm, squat.along, squat.width, cm)
+  line_rises(slower_cm, faster_cm, 1_000_000, 1_000_000, squat.along, squat.width)
 }
 
 proof fn rows_keep_order(grown_a: Int, a: Int, grown_b: Int, b: Int, given: Draft, draft: Draft) {
@@ -185,10 +185,10 @@ proof fn rows_keep_order(grown_a: Int, a: Int, grown_b: Int, b: Int, given: Draf
   claim if a == b { grown_a == grown_b }
 }
 
-proof fn rounds_up(slower: Int, faster: Int, along: Int, span: Int, cm: Int) {
-  require span > 0
-  claim (cm >= slower + ((faster - slower) * along).ceil_div(span))
-    == (slower * (span - along) + faster * along <= cm * span)
+proof fn rounds_up(slower: Int, faster: Int, along: Int, width: Int, cm: Int) {
+  require width > 0
+  claim (cm >= slower + ((faster - slower) * along).ceil_div(width))
+    == (slower * (width - along) + faster * along <= cm * width)
 }
 
 // `next` is the index of the faster row.
@@ -200,7 +200,7 @@ spec fn Squat.sums_up(self, curve: Curve, speed: Int, next: Int) -> Bool {
   @slower_cm == slower.y
     and @faster_cm == faster.y
     and @along == speed - slower.x
-    and @span == faster.x - slower.x
+    and @width == faster.x - slower.x
     and (every j in 0..next { curve.points[j].y <= @most_cm })
     and any j in 0..next { curve.points[j].y == @most_cm }
 }
@@ -227,7 +227,7 @@ proof fn squat_grows(squat: Squat, lighter: Draft, deeper: Draft) {
     squat_at_draft(squat.slower_cm, squat.given_cm, deeper),
     squat_at_draft(squat.faster_cm, squat.given_cm, deeper),
     squat.along,
-    squat.span,
+    squat.width,
   )
 }
 
@@ -236,11 +236,11 @@ proof fn row_grows(row: Centimeters, given: Draft, lighter: Draft, deeper: Draft
   claim squat_at_draft(row, given, lighter) <= squat_at_draft(row, given, deeper)
 }
 
-proof fn line_rises(a: Int, b: Int, higher_a: Int, higher_b: Int, along: Int, span: Int) {
-  require a <= higher_a, b <= higher_b, 0 <= along <= span, span > 0
-  claim a + ((b - a) * along).ceil_div(span)
-    <= higher_a + ((higher_b - higher_a) * along).ceil_div(span)
+proof fn line_rises(a: Int, b: Int, higher_a: Int, higher_b: Int, along: Int, width: Int) {
+  require a <= higher_a, b <= higher_b, 0 <= along <= width, width > 0
+  claim a + ((b - a) * along).ceil_div(width)
+    <= higher_a + ((higher_b - higher_a) * along).ceil_div(width)
 
-  higher = higher_a + ((higher_b - higher_a) * along).ceil_div(span)
-  rounds_up(a, b, along, span, higher)
+  higher = higher_a + ((higher_b - higher_a) * along).ceil_div(width)
+  rounds_up(a, b, along, width, higher)
 }

@@ -1,26 +1,26 @@
 // Lemmas for `holds_between`.
 part of exact
 
-proof fn is_spanned(curve: Curve, from: Int, to: Int, x: Fraction, count: Int) {
+proof fn is_on_a_line(curve: Curve, from: Int, to: Int, x: Fraction, count: Int) {
   require curve.covers(from, to), x.is_within(from, to)
   require 2 <= count <= curve.points.size, x.is_at_most(curve.points[count - 1].x)
   claim any i in 1..count {
-    spans(curve.points[i - 1], curve.points[i], curve.max_gap, x)
+    is_known_between(curve.points[i - 1], curve.points[i], curve.max_gap, x)
   }
 
   decreases count
 
-  if not x.is_at_least(curve.points[count - 2].x) { is_spanned(curve, from, to, x, count - 1) }
+  if not x.is_at_least(curve.points[count - 2].x) { is_on_a_line(curve, from, to, x, count - 1) }
 }
 
 proof fn reads_a_line(points: [Point], max_gap: Int, x: Fraction) {
-  require any i in 1..points.size { spans(points[i - 1], points[i], max_gap, x) }
+  require any i in 1..points.size { is_known_between(points[i - 1], points[i], max_gap, x) }
   claim any i in 1..points.size {
-    spans(points[i - 1], points[i], max_gap, x)
+    is_known_between(points[i - 1], points[i], max_gap, x)
       and read_off(points, max_gap, x) == on_line(points[i - 1], points[i], x)
   }
 
-  if not spans(points[points.size - 2], points[points.size - 1], max_gap, x) {
+  if not is_known_between(points[points.size - 2], points[points.size - 1], max_gap, x) {
     reads_a_line(points[..points.size - 1], max_gap, x)
   }
 }

@@ -5,22 +5,22 @@ proof fn is_within_occupancy(inputs: Inputs, leg: Leg, departure: Int, situation
   require arises(situation, inputs, departure)
   require motion.is_occupancy(
     leg.occupancy,
-    inputs.runs(),
+    inputs.segments(),
     situation.leg,
     inputs.ship.length_m.units,
   )
   claim situation.now.is_within(departure + leg.occupancy.enters, departure + leg.occupancy.leaves)
   claim leg.occupancy.slowest.units <= situation.speed <= leg.occupancy.fastest.units
 
-  runs = inputs.runs()
+  segments = inputs.segments()
   elapsed = situation.now.plus(-departure)
-  stern_out = motion.start_of(runs, situation.leg + 1) + inputs.ship.length_m.units
+  stern_out = motion.start_of(segments, situation.leg + 1) + inputs.ship.length_m.units
   at_least_follows(
     elapsed,
-    time_to(runs, motion.start_of(runs, situation.leg)),
+    time_to(segments, motion.start_of(segments, situation.leg)),
     leg.occupancy.enters,
   )
-  at_most_follows(elapsed, time_to(runs, stern_out), leg.occupancy.leaves)
+  at_most_follows(elapsed, time_to(segments, stern_out), leg.occupancy.leaves)
 }
 
 proof fn at_least_follows(a: Fraction, b: Fraction, level: Int) {
@@ -279,10 +279,10 @@ proof fn figures_allow_for(fall: Fraction, cut: Int, predicted: Conditions, find
   }
 }
 
-proof fn time_moves_on(runs: [Run], from: Int, to: Int) {
-  require runs.size > 0, from <= to
-  claim motion.ticks_to(runs, from) <= motion.ticks_to(runs, to)
+proof fn time_moves_on(segments: [Segment], from: Int, to: Int) {
+  require segments.size > 0, from <= to
+  claim motion.ticks_to(segments, from) <= motion.ticks_to(segments, to)
   decreases to - from
 
-  if from < to { time_moves_on(runs, from, to - 1) }
+  if from < to { time_moves_on(segments, from, to - 1) }
 }
