@@ -9,7 +9,7 @@ import ./curve { Curve, Value, highest_up_to, stays_below_sooner }
 import ./figures
 import ./instant { Seconds }
 import ./judgment { judge }
-import ./limits { Finding, measure }
+import ./limits { Finding, LowTide, measure }
 import ./loading { are_passing, can_float_at, includes, is_curve_at, is_row_at, is_same_passage }
 import ./passage { Leg, Passage, has_squat_of }
 import ./safety

@@ -156,7 +156,7 @@ pub proof fn a_cut_only_lowers_the_keel(
 }
 
 // A search needs no reasons, so unlike `measure`, this stops at the first table that falls short.
-pub fn is_clear(passage: Passage, leg: Leg, departure: Seconds) -> Bool {
+pub fn can_pass(passage: Passage, leg: Leg, departure: Seconds) -> Bool {
   claim result == safety.is_safe(passage, leg, departure)
 
   from = departure + leg.occupancy.enters

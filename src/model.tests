@@ -295,7 +295,7 @@ test "a ship at another draft is judged like one given with those figures" (seed
   expect judged.verdict == model_verdict(model(by_hand(sample, draft), departure))
 }
 
-// Returns how many ends of the loading are cut off, or none if no draft passes.
+// Returns how many ends of the loading are trimmed, or none if no draft passes.
 fn compare_drafts(seed: u64, cut_cm: Cut? = none) -> Int? {
   var rng = random.new(seed)
   sample = Sample { ..random_loaded_sample(edit rng), cut_cm }
@@ -318,9 +318,9 @@ test "the passing drafts are those found by trying every one" (seed: u64) {
   _ = compare_drafts(seed)
 }
 
-test "the samples' loadings are cut at neither end, at one, at both and altogether" {
-  cuts = List.filled_by(600, seed => compare_drafts(u64(seed)))
-  for cut in [none, some(0), some(1), some(2)] { expect cuts.count(each => each == cut) >= 3 }
+test "the samples' loadings are trimmed at neither end, at one, at both and altogether" {
+  trimmed = List.filled_by(600, seed => compare_drafts(u64(seed)))
+  for ends in [none, some(0), some(1), some(2)] { expect trimmed.count(each => each == ends) >= 3 }
 }
 
 // Returns whether any draft has a long enough window.

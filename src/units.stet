@@ -1,5 +1,6 @@
-// The quantities that inputs are given in. The upper limits are far beyond any port's needs, and
-// are only there to keep the arithmetic from overflowing.
+// The quantities that inputs are given in. The limits on a tide's height and on a cut are the
+// port's rules. The other upper limits are far beyond any port's needs, and only keep the
+// arithmetic from overflowing.
 
 pub type Centimeters = Int where 0 <= it <= 1_000_000
 

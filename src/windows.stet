@@ -1,7 +1,7 @@
 // Finds the departure times that would pass.
 import ./holes { next_to_try }
 import ./instant { Seconds }
-import ./limits { is_clear }
+import ./limits { can_pass }
 import ./passage { Passage }
 import ./safety
 
@@ -48,7 +48,7 @@ pub fn departure_windows(passage: Passage, from: Seconds, to: Seconds) -> List<W
 fn is_cleared(passage: Passage, departure: Seconds) -> Bool {
   claim result == safety.is_safe_throughout(passage, departure)
 
-  passage.legs.all(leg => is_clear(passage, leg, departure))
+  passage.legs.all(leg => can_pass(passage, leg, departure))
 }
 
 pub fn add_minutes(edit windows: List<Window>, first: Seconds, last: Seconds) {

@@ -106,7 +106,7 @@ proof fn floats_just_with_room(
   leg: Leg,
   from: Int,
   to: Int,
-  tide_cm: Int,
+  tide_cm: LowTide,
   speed: Int,
   squat_cm: Int,
 ) {
@@ -121,7 +121,7 @@ proof fn floats_just_with_room(
   }
 
   require every cm: Int { leg.squat.stays_below(0, speed, cm) == (cm >= squat_cm) }
-  require 0 <= speed <= 2_000_000, leg.squat.covers(0, speed), -1_000_500 <= tide_cm <= 1_000_000
+  require 0 <= speed <= 2_000_000, leg.squat.covers(0, speed)
   require 0 <= squat_cm <= 1_000_000
 
   claim safety.stays_afloat(passage, leg, from, to)
