@@ -1,6 +1,9 @@
-// What a controller can rely on, from the four inputs to the verdict. These claims speak of the
-// real hull at any instant, and read the supplied tables exactly. They don't use safety.stet, or
-// anything that a `Passage` holds, so they would also catch a mistake in those.
+// What a controller can rely on, from the four inputs to the verdict. The guarantees come first,
+// then the terms that they use, and last the slips that no input can have.
+//
+// They speak of the real hull at any instant, and read the supplied tables exactly. They don't use
+// safety.stet or a `Passage`'s legs, so they would also catch a mistake in those. All that they
+// take from a `Passage` is its ship, and `is_ship_for` says from the inputs what that has to be.
 part proofs/guarantees
 
 import ./channel { Stretch }
@@ -16,155 +19,44 @@ import ./loading { is_same_ship }
 import ./motion
 import ./passage { Leg, Passage }
 import ./safety
-import ./ship { Ship, SquatTable, squat_matches }
+import ./ship { DraftError, Ship, SquatTable, squat_matches }
 import ./timetable { Segment }
 import ./units { Cut }
 
-// One instant of a passage, in seconds since 1970, with a stretch of the route and a speed over the
-// ground in hundredths of a knot.
-pub spec data Situation { now: Fraction, leg: Int, speed: Int }
-
 // A cleared ship has data for every instant that any part of it is in a stretch, and keeps every
-// limit then.
-pub proof fn a_cleared_ship_is_safe(inputs: Inputs, departure: Seconds, situation: Situation) {
-  require arises(situation, inputs, departure)
-  claim if Passage.new(inputs.channel, inputs.forecast, inputs.ship, inputs.plan) returns passage {
-    if judge(passage, departure) returns judgment and judgment.verdict is :cleared {
-      conditions(situation, inputs) is some(real)
-        and keeps_limits(real, inputs, inputs.route()[situation.leg])
-    }
-  } by {
-    if Passage.new(inputs.channel, inputs.forecast, inputs.ship, inputs.plan) returns passage {
-      if judge(passage, departure) returns judgment and judgment.verdict is :cleared {
-        leg = passage.legs[situation.leg]
-        finding = judgment.findings[situation.leg]
-        figures_bound_conditions(inputs, passage, departure, situation, finding)
-        if conditions(situation, inputs) is some(real) {
-          limits_are_kept(inputs, passage, leg, departure, finding, real)
-        }
-      }
-    }
-  }
-}
-
-// So does a ship that's cleared at another draft, with the hull, mast and squat that it has there.
-pub proof fn a_ship_cleared_at_another_draft_is_safe(
+// limit then. That holds at its own draft or another, with the hull, mast and squat that it has
+// there. It holds with a cut or without, and wherever the real tide is, from its prediction down to
+// the whole cut below it. `fall` is how much of the cut has come at that instant and place.
+pub proof fn a_cleared_ship_is_safe(
   inputs: Inputs,
-  draft_cm: Int,
+  request: Request,
   departure: Seconds,
   situation: Situation,
+  fall: Fraction,
 ) {
-  require arises(situation, inputs, departure)
+  require arises(situation, inputs, departure), fall.is_within(0, request.cut_cm else 0)
   claim if Passage.new(inputs.channel, inputs.forecast, inputs.ship, inputs.plan) returns given
-      and given.at_draft(draft_cm) returns passage
+      and as_requested(given, request) returns passage
       and judge(passage, departure) returns judgment
       and judgment.verdict is :cleared {
-    loaded = Inputs { ..inputs, ship: passage.ship }
-    loaded.ship.draft_cm == draft_cm
-      and is_same_ship(loaded.ship, inputs.ship)
-      and conditions(situation, loaded) is some(real)
-      and keeps_limits(real, loaded, loaded.route()[situation.leg])
-  } by {
-    if Passage.new(inputs.channel, inputs.forecast, inputs.ship, inputs.plan) returns given
-        and given.at_draft(draft_cm) returns passage
-        and judge(passage, departure) returns judgment
-        and judgment.verdict is :cleared {
-      loaded = Inputs { ..inputs, ship: passage.ship }
-      prove loaded.describe(passage)
-      leg = passage.legs[situation.leg]
-      finding = judgment.findings[situation.leg]
-      figures_bound_conditions(loaded, passage, departure, situation, finding)
-      if conditions(situation, loaded) is some(real) {
-        limits_are_kept(loaded, passage, leg, departure, finding, real)
-      }
-    }
+    is_ship_for(request, passage.ship, inputs.ship)
+      and keeps_limits_after(fall, situation, Inputs { ..inputs, ship: passage.ship })
   }
+
+  requests_keep_the_inputs(inputs, request)
+  any_cleared_passage_is_safe(inputs, departure, situation, fall)
 }
 
 // Cleared or not, and whichever tables fall short, no reported clearance is ever more than the ship
 // really has, and no reported current is less.
 pub proof fn no_figure_flatters(inputs: Inputs, departure: Seconds, situation: Situation) {
   require arises(situation, inputs, departure)
-  claim if Passage.new(inputs.channel, inputs.forecast, inputs.ship, inputs.plan) returns passage {
-    if judge(passage, departure) returns judgment {
-      flatters_nothing(judgment.findings[situation.leg], situation, inputs)
-    }
-  } by {
-    if Passage.new(inputs.channel, inputs.forecast, inputs.ship, inputs.plan) returns passage {
-      if judge(passage, departure) returns judgment {
-        finding = judgment.findings[situation.leg]
-        bridge_is_bounded(inputs, passage, departure, situation, finding)
-        current_is_bounded(inputs, passage, departure, situation, finding)
-        if finding.under_keel is not none {
-          figures_bound_conditions(inputs, passage, departure, situation, finding)
-        }
-      }
-    }
-  }
-}
-
-// A ship that's cleared with a cut keeps every limit wherever the real tide is, from its prediction
-// down to the whole cut below it. `fall` is how much of the cut has come at that instant and place.
-pub proof fn a_ship_cleared_with_a_cut_is_safe(
-  inputs: Inputs,
-  cut_cm: Cut,
-  fall: Fraction,
-  departure: Seconds,
-  situation: Situation,
-) {
-  require arises(situation, inputs, departure), fall.is_within(0, cut_cm)
-  claim if Passage.new(inputs.channel, inputs.forecast, inputs.ship, inputs.plan) returns given
-      and given.with_cut(cut_cm) returns passage
-      and judge(passage, departure) returns judgment
-      and judgment.verdict is :cleared {
-    keeps_limits_after(fall, situation, inputs)
-  } by {
-    if Passage.new(inputs.channel, inputs.forecast, inputs.ship, inputs.plan) returns given
-        and given.with_cut(cut_cm) returns passage
-        and judge(passage, departure) returns judgment
-        and judgment.verdict is :cleared {
-      survives_a_fall(inputs, passage, departure, situation, judgment.findings[situation.leg], fall)
-    }
-  }
-}
-
-// So does one at another draft, whichever of the two is asked for first.
-pub proof fn a_ship_cleared_with_a_cut_at_another_draft_is_safe(
-  inputs: Inputs,
-  cut_cm: Cut,
-  draft_cm: Int,
-  fall: Fraction,
-  departure: Seconds,
-  situation: Situation,
-) {
-  require arises(situation, inputs, departure), fall.is_within(0, cut_cm)
-  claim if Passage.new(inputs.channel, inputs.forecast, inputs.ship, inputs.plan) returns given
-      and given.with_cut(cut_cm).at_draft(draft_cm) returns passage
-      and judge(passage, departure) returns judgment
-      and judgment.verdict is :cleared {
-    passage.ship.draft_cm == draft_cm
-      and is_same_ship(passage.ship, inputs.ship)
-      and keeps_limits_after(fall, situation, Inputs { ..inputs, ship: passage.ship })
-  } by {
-    if Passage.new(inputs.channel, inputs.forecast, inputs.ship, inputs.plan) returns given
-        and given.with_cut(cut_cm).at_draft(draft_cm) returns passage
-        and judge(passage, departure) returns judgment
-        and judgment.verdict is :cleared {
-      loaded = Inputs { ..inputs, ship: passage.ship }
-      prove loaded.describe(passage)
-      survives_a_fall(loaded, passage, departure, situation, judgment.findings[situation.leg], fall)
-    }
+  claim if Passage.new(inputs.channel, inputs.forecast, inputs.ship, inputs.plan) returns passage
+      and judge(passage, departure) returns judgment {
+    flatters_nothing(judgment.findings[situation.leg], situation, inputs)
   }
 
-  claim if Passage.new(inputs.channel, inputs.forecast, inputs.ship, inputs.plan) returns given
-      and given.at_draft(draft_cm) returns drafted
-      and drafted.with_cut(cut_cm) returns passage
-      and judge(passage, departure) returns judgment
-      and judgment.verdict is :cleared {
-    passage.ship.draft_cm == draft_cm
-      and is_same_ship(passage.ship, inputs.ship)
-      and keeps_limits_after(fall, situation, Inputs { ..inputs, ship: passage.ship })
-  }
+  true_figures_never_flatter(inputs, departure, situation)
 }
 
 // The claims above aren't empty: they apply wherever the bow is, until the stern has left.
@@ -183,41 +75,31 @@ pub proof fn every_position_arises(inputs: Inputs, departure: Seconds, leg: Int,
   time_moves_on(segments, bow, stern_out)
 }
 
-// Those claims take the inputs to be true. Whatever a table allows, no ship is judged on a straight
-// line that runs for over an hour between two readings that differ.
-pub proof fn changing_water_is_read_every_hour(inputs: Inputs) {
-  claim every _, table in inputs.forecast.tides {
-    every i in 1..table.readings.size {
-      (a, b) = (table.readings[i - 1], table.readings[i])
-      apart = b.time.seconds - a.time.seconds
-      if 3600 < apart <= table.max_gap_minutes * 60 { a.height_cm == b.height_cm }
-    }
-  }
+// What a caller may ask for before it judges a passage: another draft, a cut, both or neither.
+pub data Request { draft_cm: Int?, cut_cm: Cut?, is_cut_first: Bool }
 
-  claim every _, table in inputs.forecast.currents {
-    every i in 1..table.readings.size {
-      (a, b) = (table.readings[i - 1], table.readings[i])
-      apart = b.time.seconds - a.time.seconds
-      if 3600 < apart <= table.max_gap_minutes * 60 { a.knots == b.knots }
-    }
+// Makes the library's own calls for each kind of request. Only the guarantee uses this.
+pub fn as_requested(given: Passage, request: Request) -> Passage fails DraftError {
+  match (request.draft_cm, request.cut_cm) {
+    (none, none) => given
+    (some(draft), none) => given.at_draft(draft)
+    (none, some(cut)) => given.with_cut(cut)
+    (some(draft), some(cut)) if request.is_cut_first => given.with_cut(cut).at_draft(draft)
+    (some(draft), some(cut)) => given.at_draft(draft).with_cut(cut)
   }
 }
 
-// Nor on a reading that no real tide could give.
-pub proof fn no_tide_is_beyond_20_meters(inputs: Inputs) {
-  claim every _, table in inputs.forecast.tides {
-    every reading in table.readings { reading.height_cm.abs() <= 2000 }
+// Whether `judged` is the ship that was given, at the draft that was asked for if there was one.
+pub spec fn is_ship_for(request: Request, judged: Ship, given: Ship) -> Bool {
+  match request.draft_cm {
+    none => identical(judged, given)
+    some(draft) => judged.draft_cm == draft and is_same_ship(judged, given)
   }
 }
 
-// Nor is it held to a percentage that asks for something, but for less than a hundredth of its
-// draft.
-pub proof fn no_percentage_is_a_fraction(inputs: Inputs) {
-  claim not (0 < inputs.channel.margins.under_keel_percent.units < 100)
-  claim every stretch in inputs.channel.stretches {
-    if stretch.margins is some(own) { not (0 < own.under_keel_percent.units < 100) }
-  }
-}
+// One instant of a passage, in seconds since 1970, with a stretch of the route and a speed over the
+// ground in hundredths of a knot.
+pub spec data Situation { now: Fraction, leg: Int, speed: Int }
 
 // Whether part of the hull is in the stretch at that instant, and the speed is one that the ship
 // makes at some time while it's there.
@@ -353,4 +235,42 @@ spec fn room_overhead(situation: Situation, inputs: Inputs) -> Fraction? {
 spec fn current_met(situation: Situation, inputs: Inputs) -> Fraction? {
   stretch = try inputs.route().get(situation.leg)
   current_at(try inputs.forecast.currents.get(stretch.current), situation.now)
+}
+
+// The guarantees take the inputs to be true. The rest of this file rules out three slips in them.
+
+// Whatever a table allows, no ship is judged on a straight line that lasts for over an hour between
+// two readings that differ.
+pub proof fn changing_water_is_read_every_hour(inputs: Inputs) {
+  claim every _, table in inputs.forecast.tides {
+    every i in 1..table.readings.size {
+      (a, b) = (table.readings[i - 1], table.readings[i])
+      apart = b.time.seconds - a.time.seconds
+      if 3600 < apart <= table.max_gap_minutes * 60 { a.height_cm == b.height_cm }
+    }
+  }
+
+  claim every _, table in inputs.forecast.currents {
+    every i in 1..table.readings.size {
+      (a, b) = (table.readings[i - 1], table.readings[i])
+      apart = b.time.seconds - a.time.seconds
+      if 3600 < apart <= table.max_gap_minutes * 60 { a.knots == b.knots }
+    }
+  }
+}
+
+// No ship is judged on a reading that no real tide could give.
+pub proof fn no_tide_is_beyond_20_meters(inputs: Inputs) {
+  claim every _, table in inputs.forecast.tides {
+    every reading in table.readings { reading.height_cm.abs() <= 2000 }
+  }
+}
+
+// No ship is held to a percentage that asks for something, but for less than a hundredth of its
+// draft.
+pub proof fn no_percentage_is_a_fraction(inputs: Inputs) {
+  claim not (0 < inputs.channel.margins.under_keel_percent.units < 100)
+  claim every stretch in inputs.channel.stretches {
+    if stretch.margins is some(own) { not (0 < own.under_keel_percent.units < 100) }
+  }
 }

@@ -1,6 +1,62 @@
 // Lemmas that join the claims on each module into the guarantees.
 part of guarantees
 
+// A request changes the ship and the cut as it asks, and the inputs still describe all the rest.
+proof fn requests_keep_the_inputs(inputs: Inputs, request: Request) {
+  claim every given: Passage {
+    if inputs.describe(given)
+        and given.cut_cm is none
+        and as_requested(given, request) returns passage {
+      is_ship_for(request, passage.ship, inputs.ship)
+        and passage.cut_cm == request.cut_cm
+        and describe_but_for_draft(inputs, passage)
+    }
+  }
+}
+
+spec fn describe_but_for_draft(inputs: Inputs, passage: Passage) -> Bool {
+  passage.ship.length_m == inputs.ship.length_m
+    and Inputs { ..inputs, ship: passage.ship }.describe(passage)
+}
+
+proof fn any_cleared_passage_is_safe(
+  inputs: Inputs,
+  departure: Seconds,
+  situation: Situation,
+  fall: Fraction,
+) {
+  require arises(situation, inputs, departure)
+  claim every passage: Passage {
+    if describe_but_for_draft(inputs, passage)
+        and fall.is_within(0, safety.cut(passage))
+        and judge(passage, departure) returns judgment
+        and judgment.verdict is :cleared {
+      keeps_limits_after(fall, situation, Inputs { ..inputs, ship: passage.ship })
+    }
+  } by {
+    if judge(passage, departure) returns judgment {
+      loaded = Inputs { ..inputs, ship: passage.ship }
+      survives_a_fall(loaded, passage, departure, situation, judgment.findings[situation.leg], fall)
+    }
+  }
+}
+
+proof fn true_figures_never_flatter(inputs: Inputs, departure: Seconds, situation: Situation) {
+  require arises(situation, inputs, departure)
+  claim every passage: Passage, finding: Finding {
+    if inputs.describe(passage)
+        and figures.are_true(finding, passage, passage.legs[situation.leg], departure) {
+      flatters_nothing(finding, situation, inputs)
+    }
+  } by {
+    bridge_is_bounded(inputs, passage, departure, situation, finding)
+    current_is_bounded(inputs, passage, departure, situation, finding)
+    if finding.under_keel is not none {
+      figures_bound_conditions(inputs, passage, departure, situation, finding)
+    }
+  }
+}
+
 proof fn is_within_occupancy(inputs: Inputs, leg: Leg, departure: Int, situation: Situation) {
   require arises(situation, inputs, departure)
   require motion.is_occupancy(
