@@ -217,9 +217,13 @@ proof fn squat_grows(squat: Squat, lighter: Draft, deeper: Draft) {
   require lighter <= deeper
   claim squat.at(lighter) <= squat.at(deeper)
 
-  // Each of the three rows grows with the draft, and so does the line between the last two.
+  // The greatest row grows with the draft.
   row_grows(squat.most_cm, squat.given_cm, lighter, deeper)
+
+  // So does the row below the speed.
   row_grows(squat.slower_cm, squat.given_cm, lighter, deeper)
+
+  // So does the row above it, and with those two the line between them.
   row_grows(squat.faster_cm, squat.given_cm, lighter, deeper)
   line_rises(
     squat_at_draft(squat.slower_cm, squat.given_cm, lighter),

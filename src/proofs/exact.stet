@@ -44,6 +44,8 @@ proof fn line_is_bounded(curve: Curve, from: Int, to: Int, x: Fraction, i: Int) 
   } by {
     // A line is lowest at one end of a range.
     low = if a.y <= b.y { start } else { end }
+
+    // That end is a whole position, where the curve is known to keep the bound.
     is_above_at(curve, from, to, level, i, low)
     above_its_low_end(a, b, x, low, level)
   }
